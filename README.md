@@ -1,0 +1,3 @@
+# feedsplit
+
+Simulates workers that share the import of one hotel feed. See SPEC.md.

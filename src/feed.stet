@@ -1,0 +1,45 @@
+// Finds the lines in a feed's bytes. A line belongs to the byte range that holds its first byte,
+// so ranges may be cut anywhere, and each line still has exactly one owner.
+import ./hotel { Entry }
+
+// `end` is just past the line's newline, or else the end of the feed.
+pub data Line { start: Size, end: Size, entry: Entry }
+
+pub spec fn starts_line(feed: [u8], at: Int) -> Bool {
+  0 <= at < feed.size and (at == 0 or feed[at - 1] == '\n')
+}
+
+// Returns where the first line at or after `from` starts, or the feed's size if none does.
+pub fn next_line_start(feed: [u8], from: Size) -> Size {
+  require from <= feed.size
+  claim from <= result <= feed.size
+  claim result == feed.size or starts_line(feed, result)
+  claim every at in from..result { not starts_line(feed, at) }
+
+  if from == 0 { return 0 }
+  newline = feed[from - 1..].find('\n') else return feed.size
+  from + newline
+}
+
+pub fn read_line(feed: [u8], start: Size) -> Line {
+  require start < feed.size
+
+  // The line is whole: it runs up to the next line, and no further.
+  claim result.start == start and start < result.end <= feed.size
+  claim result.end == feed.size or starts_line(feed, result.end)
+  claim every at in start + 1..result.end { not starts_line(feed, at) }
+
+  end = next_line_start(feed, start + 1)
+  Line { start, end, entry: hotel.parse(feed[start..end]) }
+}
+
+pub fn read_all(feed: [u8]) -> List<Line> {
+  var lines = List<Line>(), at: Size = 0
+  while at < feed.size {
+    line = read_line(feed, at)
+    at = line.end
+    lines.push(line)
+  }
+
+  lines
+}

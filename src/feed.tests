@@ -1,0 +1,16 @@
+fn spans(feed: Str) -> List<(Int, Int)> {
+  read_all(feed).map(line => (Int(line.start), Int(line.end)))
+}
+
+expect spans("") == []
+expect spans("\n") == [(0, 1)]
+expect spans("ab\n\ncd") == [(0, 3), (3, 4), (4, 6)]
+
+test "a range that begins inside a line skips the rest of it" {
+  expect List.filled_by(7, from => Int(next_line_start("ab\ncd\n", from))) == [0, 3, 3, 3, 6, 6, 6]
+}
+
+test "the lines are the parts between newlines" (is_newline: List<Bool>) {
+  text = is_newline.map(it => if it { "\n" } else { "x" }).join("")
+  expect read_all(text).map(line => text[line.start..line.end].trim()) == text.lines()
+}

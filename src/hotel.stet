@@ -1,0 +1,22 @@
+// What one line of a feed or of the catalog says.
+import json { Json }
+
+pub type HotelId = Text where not it.is_empty(), "can't be empty"
+
+pub data Hotel is Json {
+  id: HotelId,
+  name: Text,
+  city: Text,
+  price_cents: Size,
+  photos: List<Text> = [],
+}
+
+// A hotel is shared, since its line is copied each time that a commit is sent again.
+pub type Entry = hotel(Frozen<Hotel>) | blank | garbled(reason: Text)
+
+// An unknown field makes a line garbled, since skipping it could hide a change to the hotel.
+pub fn parse(line: [u8]) -> Entry {
+  if line.trim().is_empty() { return :blank }
+  hotel = json.decode_strict<Hotel>(line) catch e { return :garbled("{e}") }
+  :hotel(Frozen.of(hotel))
+}
