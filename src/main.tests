@@ -1,11 +1,49 @@
 // These tests run the real main on a simulated machine.
 import server/scenarios { CommandResult, run_command }
+import ./fixtures { listing }
 
-test "counts hotels, and reports a missing file" with scenarios {
-  inn = `{"id":"h1","name":"Inn","city":"Oslo","price_cents":9900}`
-  scenarios.run(main, autostart: false, files: [("feed", inn)], () => {
-    expect run_command("feed") == CommandResult { stdout: "hotels: 1\n" }
-    expect run_command("x")
+fn with_feed(feed: Str, scene: fn()) {
+  catalog = listing("a") + listing("b") + listing("c")
+  scenarios.run(main, autostart: false, files: [("catalog", catalog), ("feed", feed)], scene)
+}
+
+test "prints the additions, changes and removals" with scenarios {
+  with_feed(listing("a") + listing("b", 200) + listing("d"), () => {
+    counts = "1 added, 1 changed, 1 removed\n"
+    expect run_command("catalog feed") == CommandResult {
+      stdout: "add {listing("d")}change {listing("b", 200)}remove \"c\"\n{counts}",
+    }
+
+    expect run_command("catalog feed --quiet") == CommandResult { stdout: counts }
+  })
+}
+
+test "a garbled line is named, and withholds removals" with scenarios {
+  with_feed(listing("a") + "\n" + listing("") + listing("b")[..30], () => {
+    result = run_command("catalog feed")
+    expect result.exit_code == 1
+    expect result.stdout.lines() == [
+      `line 3 wasn't understood: "id": can't be empty`,
+      "line 4 wasn't understood: must be JSON, but ends too soon",
+      "0 added, 0 changed, removals withheld: some lines weren't understood",
+    ]
+  })
+}
+
+test "a garbled line can't forge output" with scenarios {
+  with_feed(listing("a").replace("photos", `x\nremove \u001b`), () => {
+    output = run_command("catalog feed").stdout
+    expect not output.contains("\nremove") and not output.has(0x1b)
+  })
+}
+
+test "a missing file or a garbled catalog is refused" with scenarios {
+  with_feed(listing(""), () => {
+    expect run_command("catalog x")
       == CommandResult { exit_code: 2, stderr: "feedsplit: \"x\": no such file or folder\n" }
+    expect run_command("feed catalog") == CommandResult {
+      exit_code: 2,
+      stderr: "feedsplit: the catalog's line 1 wasn't understood: \"id\": can't be empty\n",
+    }
   })
 }

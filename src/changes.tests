@@ -1,0 +1,34 @@
+import ./feed
+import ./fixtures { listing }
+
+fn compare_with(text: Str, is_covered: Bool = true) -> Changes {
+  catalog = catalog_of(feed.read_all(listing("a") + listing("b") + listing("c")))
+  compare(catalog, feed.read_all(text), is_covered)
+}
+
+fn ids(hotels: [Frozen<Hotel>]) -> Text { hotels.map(hotel => "{hotel.id}").join(" ") }
+
+test "hotels are added, changed, removed or left alone" {
+  changes = compare_with(listing("a") + listing("b", 200) + "\n" + listing("d"))
+  expect ids(changes.added) == "d" and ids(changes.changed) == "b"
+  expect changes.removed == ["c"] and changes.doubt is none
+}
+
+test "a doubt withholds removals, but not additions or changes" {
+  (tail, is_covered, doubt) =
+    each(("", false, Doubt.unread_bytes), ("oops", true, Doubt.garbled_lines))
+  changes = compare_with(listing("b", 200) + listing("d") + tail, is_covered)
+  expect ids(changes.added) == "d" and ids(changes.changed) == "b"
+  expect changes.removed.is_empty() and changes.doubt == doubt
+}
+
+test "a feed with no hotels doesn't empty the catalog" {
+  changes = compare_with(each("", "\n\n"))
+  expect changes.removed.is_empty() and changes.doubt == :no_hotels
+}
+
+test "the later of two lines with one id wins" {
+  expect compare_with(listing("a", 200) + listing("a")).changed.is_empty()
+  expect compare_with(listing("d") + listing("d", 200)).added.map(hotel => hotel.price_cents)
+    == [200]
+}
