@@ -1,0 +1,85 @@
+// The coordinator's account of who reads which bytes, and how far each has been saved.
+//
+// A task's saved position only rises, and its end only falls. So reports can be merged in any
+// order, any number of times, and a later one makes up for any that was lost.
+
+pub type WorkerId = Size
+pub type TaskId = Size
+
+// How a task came to be: as a first share, as a tail that another task's reader gave away, or as
+// what was left of a task whose reader went silent.
+pub type Origin = share | tail(TaskId) | leftover(TaskId)
+
+// The lines that start in `start..end`. Those that start before `saved` are in the store.
+pub data Task { start: Size, saved: Size, end: Size, origin: Origin, reader: WorkerId? = none }
+
+pub fn Task.is_finished(self) -> Bool { @saved == @end }
+pub spec fn holds(task: Task, byte: Int) -> Bool { task.start <= byte < task.end }
+pub spec fn has_saved(task: Task, byte: Int) -> Bool { task.start <= byte < task.saved }
+
+pub type Ledger {
+  pub readonly feed_size: Size,
+  pub readonly tasks: List<Task>,
+  assigned_count: Size = 0,
+}
+  claim every task in @tasks { task.start <= task.saved <= task.end <= @feed_size }
+
+  // Each byte is in exactly one task.
+  claim every byte in 0..@feed_size { @tasks.count(task => holds(task, byte)) == 1 }
+
+  // Tasks are handed out in the order of their ids.
+  claim @assigned_count <= @tasks.size
+  claim every id in @assigned_count..@tasks.size { @tasks[id].reader is none }
+
+// Cuts the feed into equal shares, with no regard for its lines.
+pub fn Ledger.new(feed_size: Size, share_count: Size) -> Ledger {
+  require share_count >= 1
+  claim result.feed_size == feed_size
+  claim every task in result.tasks { task.saved == task.start and task.reader is none }
+
+  share_size = feed_size.ceil_div(share_count)
+  var tasks = List<Task>(), start: Size = 0
+  while start < feed_size {
+    invariant start <= feed_size
+    invariant every byte in 0..feed_size {
+      tasks.count(task => holds(task, byte)) == Int(byte < start)
+    }
+
+    end = min(start + share_size, feed_size)
+    tasks.push(Task { start, saved: start, end, origin: :share })
+    start = end
+  }
+
+  Ledger { feed_size, tasks }
+}
+
+// Gives the oldest waiting task, if there's one, to this worker.
+pub fn Ledger.assign(edit self, worker: WorkerId) -> TaskId? {
+  id = @assigned_count
+  if id == @tasks.size { return none }
+  @tasks[id].reader = worker
+  @assigned_count += 1
+  id
+}
+
+// Notes that a task is saved at least up to `saved`, and that its reader will save nothing from
+// `end` on. The bytes that this frees become a new task, with this origin.
+pub fn Ledger.record(edit self, id: TaskId, saved: Size, end: Size, origin: Origin) {
+  require id < @tasks.size
+  proved require max(saved, @tasks[id].saved) <= min(end, @tasks[id].end)
+
+  known_end = @tasks[id].end
+  @tasks[id].saved = max(saved, @tasks[id].saved)
+  if end < known_end {
+    @tasks[id].end = end
+    @tasks.push(Task { start: end, saved: end, end: known_end, origin })
+  }
+}
+
+pub fn Ledger.is_complete(self) -> Bool {
+  claim if result {
+    every byte in 0..@feed_size { @tasks.count(task => has_saved(task, byte)) == 1 }
+  }
+
+  @tasks.all(task => task.is_finished())
+}
