@@ -43,3 +43,29 @@ pub fn read_all(feed: [u8]) -> List<Line> {
 
   lines
 }
+
+// `lines` has each line that starts in `from..to` once, as the feed has it, and no others.
+pub spec fn are_lines_of(lines: [Line], feed: [u8], from: Int, to: Int) -> Bool {
+  are_true_to(lines, feed) and every at: Int {
+    copies(lines, at) == Int(from <= at < to and starts_line(feed, at))
+  }
+}
+
+pub spec fn copies(lines: [Line], at: Int) -> Int { lines.count(line => line.start == at) }
+
+pub spec fn are_true_to(lines: [Line], feed: [u8]) -> Bool {
+  every line in lines {
+    line.start < feed.size and line == read_line(feed, line.start)
+  }
+}
+
+// Returns the lines that belong to the bytes `from..to`.
+pub fn within(lines: [Line], from: Size, to: Size) -> List<Line> {
+  claim every at: Int {
+    copies(result, at) == if from <= at < to { copies(lines, at) } else { 0 }
+  }
+
+  claim every line in result { lines.has(line) }
+
+  lines.filter(line => from <= line.start < to)
+}
