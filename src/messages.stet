@@ -3,11 +3,20 @@ import ./feed { Line }
 import ./ledger { TaskId, WorkerId }
 
 pub type Message =
+  | report(from: WorkerId, Progress?)                   // to the coordinator, as a heartbeat too
+  | assign(to: WorkerId, Assignment)                    // from the coordinator
+  | split(to: WorkerId, task: TaskId, at: Size)         // from the coordinator: give up `at..`
   | commit(from: WorkerId, Batch)                       // to the store
   | committed(to: WorkerId, task: TaskId, saved: Size)  // from the store
   | refused(to: WorkerId, task: TaskId)                 // from the store: the task is sealed
   | seal(task: TaskId, start: Size)                     // from the coordinator to the store
   | sealed(task: TaskId, saved: Size)                   // from the store to the coordinator
+
+pub data Assignment { task: TaskId, start: Size, end: Size }
+
+// A report tells the whole state of a task, so there's no separate answer to a split that could be
+// lost: `end` is just lower from then on.
+pub data Progress { task: TaskId, saved: Size, reached: Size, end: Size }
 
 // The lines that start in `from..to`.
 pub data Batch { task: TaskId, from: Size, to: Size, lines: List<Line> }
