@@ -3,17 +3,37 @@ import cli
 import io
 import system
 import ./changes { Catalog }
+import ./coordinator { MinTail }
 import ./feed
 import ./report
+import ./simulation { Delay, Loss, Percent, Plan, WorkerCount }
 
-// Imports a feed, and prints how the catalog should change.
+// Has simulated workers import a feed, and prints how the catalog should change.
 data Import {
   catalog: cli.File,
   feed: cli.File,
-  quiet: Bool,  // don't list each addition, change and removal
+  quiet: Bool,               // don't list each addition, change and removal
+  workers: WorkerCount = 4,  // how many workers there are at the start
+  min_tail: MinTail = 256,   // the fewest bytes that a worker is asked to give away
+  no_splits: Bool,           // never ask for a tail
+  seed: u64 = 1,             // chooses what the network does
+  delay: Delay = 40ms,       // the longest that a message takes
+  loss: Loss = 0,            // the percentage of messages that are lost
+  repeats: Percent = 0,      // the percentage of messages that arrive twice
 }
 
 Import is cli.Cli { catalog as "CATALOG", feed as "FEED", quiet as "-q --quiet" }
+
+fn Import.plan(self) -> Plan {
+  Plan {
+    workers: @workers,
+    min_tail: if @no_splits { none } else { @min_tail },
+    seed: @seed,
+    max_delay: @delay,
+    loss: @loss,
+    repeats: @repeats,
+  }
+}
 
 type BadCatalog { problem: Text }
 
@@ -27,16 +47,15 @@ fn read_catalog(file: cli.File) -> Catalog {
 // Returns the exit code, which is 1 if removals were withheld.
 fn run_import(options: Import) -> u8 {
   catalog = read_catalog(options.catalog)
-  bytes = io.read(options.feed.path())
-  lines = feed.read_all(bytes)
-  found = changes.compare(catalog, lines, true)
+  run = simulation.run(io.read(options.feed.path()), options.plan())
+  outcome = run.cluster.conclude(catalog)
   io.with_stdout(add => {
-    if not options.quiet { report.list_changes(found, add) }
-    for problem in report.describe_garbled(bytes, lines) { add("{problem}\n") }
-    add(report.count_changes(found))
+    if not options.quiet { report.list_changes(outcome.changes, add) }
+    for problem in report.describe_garbled(run.cluster.bytes, outcome.lines) { add("{problem}\n") }
+    add(report.count_changes(outcome.changes))
   })
 
-  if found.doubt is none { 0 } else { 1 }
+  if outcome.changes.doubt is none { 0 } else { 1 }
 }
 
 fn main() -> u8 {

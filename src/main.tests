@@ -47,3 +47,12 @@ test "a missing file or a garbled catalog is refused" with scenarios {
     }
   })
 }
+
+test "a number that's out of range is refused" with scenarios {
+  option = each("--workers 0", "--loss 91", "--repeats 101", "--delay 11s", "--min-tail 0")
+  with_feed("", () => {
+    result = run_command("catalog feed {option}")
+    expect result.exit_code == 2 and result.stdout == ""
+    expect result.stderr.contains(option.cut(' ').0)
+  })
+}

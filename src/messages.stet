@@ -20,3 +20,17 @@ pub data Progress { task: TaskId, saved: Size, reached: Size, end: Size }
 
 // The lines that start in `from..to`.
 pub data Batch { task: TaskId, from: Size, to: Size, lines: List<Line> }
+
+pub type Node = coordinator | store | worker(WorkerId)
+
+// Returns the sender and the recipient.
+pub fn Message.route(self) -> (Node, Node) {
+  match self {
+    :report(from, _) => (:worker(from), :coordinator)
+    :assign(to, _) | :split(to, _, _) => (:coordinator, :worker(to))
+    :commit(from, _) => (:worker(from), :store)
+    :committed(to, _, _) | :refused(to, _) => (:store, :worker(to))
+    :seal(_, _) => (:coordinator, :store)
+    :sealed(_, _) => (:store, :coordinator)
+  }
+}

@@ -1,0 +1,126 @@
+// Runs a cluster in simulated time, on an unreliable network. The same plan gives the same run.
+import random
+import ./cluster { Cluster }
+import ./coordinator { MinTail, heartbeat }
+import ./feed { Line }
+import ./ledger { WorkerId }
+import ./network { MessageId }
+
+pub type WorkerCount = Int where 1 <= it <= 1000
+pub type Percent = Int where 0 <= it <= 100
+pub type Loss = Int where 0 <= it <= 90  // An import has to be able to finish.
+pub type Delay = Duration where 0s <= it <= 10s, "must be 0s to 10s"
+
+pub data Plan {
+  workers: WorkerCount = 4,
+  min_tail: MinTail? = 256,
+  seed: u64 = 1,
+  max_delay: Delay = 40ms,
+  loss: Loss = 0,
+  repeats: Percent = 0,
+}
+
+type Action = read(WorkerId) | beat(WorkerId) | tick | arrive(MessageId, is_last_copy: Bool)
+
+// `order` breaks ties, first come first served.
+type Event { at: Duration, order: Int, action: Action }
+
+fn is_earlier(a: Event, b: Event) -> Bool { (a.at, a.order) < (b.at, b.order) }
+
+pub type Simulation {
+  pub readonly cluster: Cluster,
+  pub readonly now: Duration = 0s,
+  pub readonly lost_count: Int = 0,
+  plan: Plan,
+  rng: random.Rng,
+  is_reading: List<Bool>,
+  events: Heap<Event> = Heap(),
+  event_count: Int = 0,
+  dispatched_count: Size = 0,
+}
+
+// Photos are what make some stretches of a feed slow.
+fn import_time(line: Line) -> Duration {
+  if line.entry is :hotel(hotel) { 1ms + 20ms * hotel.photos.size } else { 1ms }
+}
+
+// Runs until the coordinator has accounted for every byte.
+pub fn run(take bytes: List<u8>, plan: Plan) -> Simulation {
+  var simulation = Simulation {
+    cluster: Cluster(bytes, plan.workers, plan.workers, plan.min_tail),
+    plan,
+    rng: random.new(plan.seed),
+    is_reading: List.filled(plan.workers, false),
+  }
+
+  for worker in 0..plan.workers { simulation.schedule(0s, :beat(worker)) }
+  simulation.schedule(0s, :tick)
+  while simulation.step() {}
+  simulation
+}
+
+// Returns false once the run is over.
+fn Simulation.step(edit self) -> Bool {
+  event = @events.pop(is_earlier) else panic("the coordinator always has a tick to come")
+  @now = event.at
+  match event.action {
+    :read(worker) => @read(worker)
+    :beat(worker) => {
+      @cluster.beat(worker)
+      @schedule(heartbeat, :beat(worker))
+    }
+    :tick => {
+      if @cluster.coordinator.ledger.is_complete() { return false }
+      @cluster.tick(@now)
+      @schedule(heartbeat, :tick)
+    }
+    :arrive(id, is_last_copy) => {
+      @arrive(id)
+      if is_last_copy { @cluster.forget(id) }
+    }
+  }
+
+  while @dispatched_count < @cluster.network.sent_count {
+    @dispatch(@dispatched_count)
+    @dispatched_count += 1
+  }
+
+  true
+}
+
+fn Simulation.schedule(edit self, wait: Duration, action: Action) {
+  @events.push(Event { at: @now + wait, order: @event_count, action }, is_earlier)
+  @event_count += 1
+}
+
+fn Simulation.read(edit self, worker: WorkerId) {
+  taken = @cluster.read_next(worker)
+  @is_reading[worker] = taken is not none
+  if taken is some(line) { @schedule(import_time(line), :read(worker)) }
+}
+
+// Decides the fate of a message that has just been sent.
+fn Simulation.dispatch(edit self, id: MessageId) {
+  if @rng.below(100) < @plan.loss {
+    @lost_count += 1
+    return @cluster.forget(id)
+  }
+
+  var wait = @draw_delay()
+  if @rng.below(100) < @plan.repeats {
+    @schedule(wait, :arrive(id, is_last_copy: false))
+    wait += @draw_delay()
+  }
+
+  @schedule(wait, :arrive(id, is_last_copy: true))
+}
+
+fn Simulation.draw_delay(edit self) -> Duration { 1us * @rng.between(0, @plan.max_delay.micros()) }
+
+fn Simulation.arrive(edit self, id: MessageId) {
+  (_, recipient) = @cluster.network.in_flight[id].route()
+  @cluster.deliver(id, @now)
+
+  // The message may have given a waiting worker something to read.
+  if recipient is :worker(worker) and not @is_reading[worker] { @read(worker) }
+}
