@@ -4,6 +4,7 @@ import io
 import system
 import ./changes { Catalog }
 import ./coordinator { MinTail }
+import ./faults { Crash, Isolation, Offset }
 import ./feed
 import ./report
 import ./simulation { Delay, Loss, Percent, Plan, WorkerCount }
@@ -20,6 +21,10 @@ data Import {
   delay: Delay = 40ms,       // the longest that a message takes
   loss: Loss = 0,            // the percentage of messages that are lost
   repeats: Percent = 0,      // the percentage of messages that arrive twice
+  crash: List<Crash>,        // stop a worker for good, as in 2@1.5s
+  isolate: List<Isolation>,  // cut a worker off for a while, as in 2@1s..3s
+  join: List<Offset>,        // add a worker at this time
+  deadline: Offset?,         // stop at this time, finished or not
 }
 
 Import is cli.Cli { catalog as "CATALOG", feed as "FEED", quiet as "-q --quiet" }
@@ -32,6 +37,10 @@ fn Import.plan(self) -> Plan {
     max_delay: @delay,
     loss: @loss,
     repeats: @repeats,
+    joins: @join,
+    crashes: @crash,
+    isolations: @isolate,
+    deadline: @deadline,
   }
 }
 
@@ -60,6 +69,10 @@ fn run_import(options: Import) -> u8 {
 
 fn main() -> u8 {
   options = cli.read<Import>("feedsplit") catch e { return cli.report(e) }
+  if not options.plan().is_valid() {
+    return cli.report(cli.invalid("feedsplit", "--crash and --isolate need a worker that exists"))
+  }
+
   run_import(options) catch e {
     match e {
       BadCatalog(bad) =>

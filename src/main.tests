@@ -49,7 +49,17 @@ test "a missing file or a garbled catalog is refused" with scenarios {
 }
 
 test "a number that's out of range is refused" with scenarios {
-  option = each("--workers 0", "--loss 91", "--repeats 101", "--delay 11s", "--min-tail 0")
+  option = each(
+    "--workers 0",
+    "--loss 91",
+    "--repeats 101",
+    "--delay 11s",
+    "--min-tail 0",
+    "--crash 5@1s",
+    "--isolate 5@1s..2s",
+    "--join 25h",
+    "--deadline 25h",
+  )
   with_feed("", () => {
     result = run_command("catalog feed {option}")
     expect result.exit_code == 2 and result.stdout == ""

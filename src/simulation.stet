@@ -2,8 +2,10 @@
 import random
 import ./cluster { Cluster }
 import ./coordinator { MinTail, heartbeat }
+import ./faults { Crash, Isolation, Offset }
 import ./feed { Line }
 import ./ledger { WorkerId }
+import ./messages { Node }
 import ./network { MessageId }
 
 pub type WorkerCount = Int where 1 <= it <= 1000
@@ -18,9 +20,27 @@ pub data Plan {
   max_delay: Delay = 40ms,
   loss: Loss = 0,
   repeats: Percent = 0,
+  joins: List<Offset> = [],  // Each brings one more worker, numbered after the others.
+  crashes: List<Crash> = [],
+  isolations: List<Isolation> = [],
+  deadline: Offset? = none,
 }
 
-type Action = read(WorkerId) | beat(WorkerId) | tick | arrive(MessageId, is_last_copy: Bool)
+pub fn Plan.total_workers(self) -> Size { @workers + @joins.size }
+
+// Whether each fault is for a worker that exists.
+pub fn Plan.is_valid(self) -> Bool {
+  @crashes.all(crash => crash.worker < @total_workers())
+    and @isolations.all(isolation => isolation.worker < @total_workers())
+}
+
+type Action =
+  | read(WorkerId)
+  | beat(WorkerId)
+  | crash(WorkerId)
+  | tick
+  | stop
+  | arrive(MessageId, is_last_copy: Bool)
 
 // `order` breaks ties, first come first served.
 type Event { at: Duration, order: Int, action: Action }
@@ -31,6 +51,7 @@ pub type Simulation {
   pub readonly cluster: Cluster,
   pub readonly now: Duration = 0s,
   pub readonly lost_count: Int = 0,
+  pub readonly crashed: Set<WorkerId> = Set(),
   plan: Plan,
   rng: random.Rng,
   is_reading: List<Bool>,
@@ -44,16 +65,22 @@ fn import_time(line: Line) -> Duration {
   if line.entry is :hotel(hotel) { 1ms + 20ms * hotel.photos.size } else { 1ms }
 }
 
-// Runs until the coordinator has accounted for every byte.
+// Runs until every byte is accounted for, the deadline comes, or every worker has crashed and the
+// coordinator has learned how far each got.
 pub fn run(take bytes: List<u8>, plan: Plan) -> Simulation {
+  require plan.is_valid()
+
   var simulation = Simulation {
-    cluster: Cluster(bytes, plan.workers, plan.workers, plan.min_tail),
+    cluster: Cluster(bytes, plan.total_workers(), plan.workers, plan.min_tail),
     plan,
     rng: random.new(plan.seed),
-    is_reading: List.filled(plan.workers, false),
+    is_reading: List.filled(plan.total_workers(), false),
   }
 
+  if plan.deadline is some(deadline) { simulation.schedule(deadline, :stop) }
+  for crash in plan.crashes { simulation.schedule(crash.at, :crash(crash.worker)) }
   for worker in 0..plan.workers { simulation.schedule(0s, :beat(worker)) }
+  for index, at in plan.joins { simulation.schedule(at, :beat(plan.workers + index)) }
   simulation.schedule(0s, :tick)
   while simulation.step() {}
   simulation
@@ -64,13 +91,16 @@ fn Simulation.step(edit self) -> Bool {
   event = @events.pop(is_earlier) else panic("the coordinator always has a tick to come")
   @now = event.at
   match event.action {
+    :read(worker) | :beat(worker) if @crashed.has(worker) => {}
     :read(worker) => @read(worker)
     :beat(worker) => {
       @cluster.beat(worker)
       @schedule(heartbeat, :beat(worker))
     }
+    :crash(worker) => @crashed.add(worker)
+    :stop => return false
     :tick => {
-      if @cluster.coordinator.ledger.is_complete() { return false }
+      if @cluster.coordinator.ledger.is_complete() or @is_hopeless() { return false }
       @cluster.tick(@now)
       @schedule(heartbeat, :tick)
     }
@@ -88,6 +118,16 @@ fn Simulation.step(edit self) -> Bool {
   true
 }
 
+fn Simulation.is_hopeless(self) -> Bool {
+  @crashed.size == @plan.total_workers() and not @cluster.coordinator.is_waiting()
+}
+
+fn Simulation.is_cut_off(self, node: Node) -> Bool {
+  :worker(worker) = node else return false
+  @crashed.has(worker)
+    or @plan.isolations.any(it => it.worker == worker and it.from <= @now < it.until)
+}
+
 fn Simulation.schedule(edit self, wait: Duration, action: Action) {
   @events.push(Event { at: @now + wait, order: @event_count, action }, is_earlier)
   @event_count += 1
@@ -101,7 +141,8 @@ fn Simulation.read(edit self, worker: WorkerId) {
 
 // Decides the fate of a message that has just been sent.
 fn Simulation.dispatch(edit self, id: MessageId) {
-  if @rng.below(100) < @plan.loss {
+  (sender, _) = @cluster.network.in_flight[id].route()
+  if @is_cut_off(sender) or @rng.below(100) < @plan.loss {
     @lost_count += 1
     return @cluster.forget(id)
   }
@@ -119,6 +160,11 @@ fn Simulation.draw_delay(edit self) -> Duration { 1us * @rng.between(0, @plan.ma
 
 fn Simulation.arrive(edit self, id: MessageId) {
   (_, recipient) = @cluster.network.in_flight[id].route()
+  if @is_cut_off(recipient) {
+    @lost_count += 1
+    return
+  }
+
   @cluster.deliver(id, @now)
 
   // The message may have given a waiting worker something to read.

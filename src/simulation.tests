@@ -41,3 +41,37 @@ test "a feed may be empty, or shorter than the number of workers" {
   text = each("", "\n", "x")
   expect run(copy text.bytes, Plan {}).lines() == feed.read_all(text)
 }
+
+fn Simulation.leftovers(self) -> Int {
+  @cluster.coordinator.ledger.tasks.count(task => task.origin is :leftover(_))
+}
+
+test "a newcomer carries on from a crashed worker's saved position" {
+  crashes = [Crash { worker: 0, at: 3s }]
+  simulation = run(lopsided(), Plan { workers: 1, crashes, joins: [10s] })
+  [first, rest] = simulation.cluster.coordinator.ledger.tasks else panic("expected two tasks")
+  expect first.reader == 0 and first.end > 0
+  expect rest.reader == 1 and rest.origin == :leftover(0) and rest.start == first.end
+  expect simulation.lines() == feed.read_all(lopsided())
+}
+
+test "a worker that comes back after its range was rescued imports nothing twice" {
+  isolations = [Isolation { worker: 0, from: 500ms, until: 2500ms }]
+  simulation = run(lopsided(), Plan { workers: 2, min_tail: none, isolations })
+  expect simulation.leftovers() == 1
+  expect simulation.cluster.store.checkpoints.values().sum(it => it.lines.size) == 200
+  expect simulation.lines() == feed.read_all(lopsided())
+}
+
+test "an import that's stopped, or has no workers left, keeps its lines and removes nothing" {
+  // At 3s the 14th line is saved, but not yet reported. Only a seal finds that out.
+  (plan, line_count) = each(
+    (Plan { workers: 1, deadline: 3s }, 13),
+    (Plan { workers: 1, crashes: [Crash { worker: 0, at: 3s }] }, 14),
+  )
+
+  catalog = changes.catalog_of(feed.read_all(listing("h199") + listing("gone")))
+  outcome = run(lopsided(), plan).cluster.conclude(catalog)
+  expect outcome.lines == feed.read_all(lopsided())[..line_count]
+  expect outcome.changes.removed.is_empty() and outcome.changes.doubt == :unread_bytes
+}
