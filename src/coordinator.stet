@@ -10,7 +10,7 @@ const first_patience = 1s
 const split_pause = 200ms  // Time for a worker's answer to come, before it's asked again.
 
 // The smallest tail that's worth asking for, in bytes.
-pub type MinTail = Size where it >= 1
+pub type MinTail = Int where it >= 1
 
 // What's known of a worker. Times are counted from the start of the import.
 data Peer {

@@ -7,9 +7,24 @@ import ./coordinator { MinTail }
 import ./faults { Crash, Isolation, Offset }
 import ./feed
 import ./report
+import ./sample
 import ./simulation { Delay, Loss, Percent, Plan, WorkerCount }
 
-// Has simulated workers import a feed, and prints how the catalog should change.
+// Simulates workers that share the import of one hotel feed.
+type Command =
+  | run(Import)     // import a feed, and print how the catalog should change
+  | sample(Sample)  // print a made-up catalog, or a later feed for it
+
+Command is cli.Cli
+
+data Sample {
+  kind: sample.Kind,    // catalog or feed
+  hotels: Size = 2000,  // about how many lines to print
+  seed: u64 = 1,        // use the same one for a catalog and its feed
+}
+
+Sample is cli.Cli { kind as "KIND" }
+
 data Import {
   catalog: cli.File,
   feed: cli.File,
@@ -27,7 +42,13 @@ data Import {
   deadline: Offset?,         // stop at this time, finished or not
 }
 
-Import is cli.Cli { catalog as "CATALOG", feed as "FEED", quiet as "-q --quiet" }
+Import is cli.Cli {
+  catalog as "CATALOG",
+  feed as "FEED",
+  quiet as "-q --quiet",
+  crash as "--crash WORKER@TIME",
+  isolate as "--isolate WORKER@FROM..UNTIL"
+}
 
 fn Import.plan(self) -> Plan {
   Plan {
@@ -55,8 +76,13 @@ fn read_catalog(file: cli.File) -> Catalog {
 
 // Returns the exit code, which is 1 if removals were withheld.
 fn run_import(options: Import) -> u8 {
+  plan = options.plan()
+  if not plan.is_valid() {
+    fail cli.invalid("feedsplit", "--crash and --isolate need a worker that exists")
+  }
+
   catalog = read_catalog(options.catalog)
-  run = simulation.run(io.read(options.feed.path()), options.plan())
+  run = simulation.run(io.read(options.feed.path()), plan)
   outcome = run.cluster.conclude(catalog)
   io.with_stdout(add => {
     if not options.quiet { report.list_changes(outcome.changes, add) }
@@ -67,14 +93,20 @@ fn run_import(options: Import) -> u8 {
   if outcome.changes.doubt is none { 0 } else { 1 }
 }
 
-fn main() -> u8 {
-  options = cli.read<Import>("feedsplit") catch e { return cli.report(e) }
-  if not options.plan().is_valid() {
-    return cli.report(cli.invalid("feedsplit", "--crash and --isolate need a worker that exists"))
+fn perform(command: Command) -> u8 {
+  match command {
+    :run(options) => run_import(options)
+    :sample(options) => {
+      io.with_stdout(add => sample.write(options.kind, options.hotels, options.seed, add))
+      0
+    }
   }
+}
 
-  run_import(options) catch e {
+fn main() -> u8 {
+  perform(cli.read<Command>("feedsplit")) catch e {
     match e {
+      cli.Error(problem) => cli.report(problem)
       BadCatalog(bad) =>
         io.report(2, "feedsplit: the catalog's {system.unquoted_line(bad.problem)}")
       io.Error(reason) => io.report(2, "feedsplit: {reason}")

@@ -1,5 +1,5 @@
 // These tests run the real main on a simulated machine.
-import server/scenarios { CommandResult, run_command }
+import server/scenarios { CommandResult, run_command, write_file }
 import ./fixtures { listing }
 
 fn with_feed(feed: Str, scene: fn()) {
@@ -10,17 +10,17 @@ fn with_feed(feed: Str, scene: fn()) {
 test "prints the additions, changes and removals" with scenarios {
   with_feed(listing("a") + listing("b", 200) + listing("d"), () => {
     counts = "1 added, 1 changed, 1 removed\n"
-    expect run_command("catalog feed") == CommandResult {
+    expect run_command("run catalog feed") == CommandResult {
       stdout: "add {listing("d")}change {listing("b", 200)}remove \"c\"\n{counts}",
     }
 
-    expect run_command("catalog feed --quiet") == CommandResult { stdout: counts }
+    expect run_command("run catalog feed --quiet") == CommandResult { stdout: counts }
   })
 }
 
 test "a garbled line is named, and withholds removals" with scenarios {
   with_feed(listing("a") + "\n" + listing("") + listing("b")[..30], () => {
-    result = run_command("catalog feed")
+    result = run_command("run catalog feed")
     expect result.exit_code == 1
     expect result.stdout.lines() == [
       `line 3 wasn't understood: "id": can't be empty`,
@@ -32,16 +32,16 @@ test "a garbled line is named, and withholds removals" with scenarios {
 
 test "a garbled line can't forge output" with scenarios {
   with_feed(listing("a").replace("photos", `x\nremove \u001b`), () => {
-    output = run_command("catalog feed").stdout
+    output = run_command("run catalog feed").stdout
     expect not output.contains("\nremove") and not output.has(0x1b)
   })
 }
 
 test "a missing file or a garbled catalog is refused" with scenarios {
   with_feed(listing(""), () => {
-    expect run_command("catalog x")
+    expect run_command("run catalog x")
       == CommandResult { exit_code: 2, stderr: "feedsplit: \"x\": no such file or folder\n" }
-    expect run_command("feed catalog") == CommandResult {
+    expect run_command("run feed catalog") == CommandResult {
       exit_code: 2,
       stderr: "feedsplit: the catalog's line 1 wasn't understood: \"id\": can't be empty\n",
     }
@@ -61,8 +61,19 @@ test "a number that's out of range is refused" with scenarios {
     "--deadline 25h",
   )
   with_feed("", () => {
-    result = run_command("catalog feed {option}")
+    result = run_command("run catalog feed {option}")
     expect result.exit_code == 2 and result.stdout == ""
     expect result.stderr.contains(option.cut(' ').0)
+  })
+}
+
+test "a sample feed differs a little from its catalog" with scenarios {
+  with_feed("", () => {
+    for kind in ["catalog", "feed"] {
+      write_file(kind, run_command("sample {kind} --hotels 500").stdout)
+    }
+
+    result = run_command("run catalog feed --quiet")
+    expect result.exit_code == 0 and result.stdout.ends_with("4 added, 4 changed, 5 removed\n")
   })
 }

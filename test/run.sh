@@ -4,5 +4,5 @@ set -eu
 
 echo '{"id":"h1","name":"Inn","city":"Oslo","price_cents":9900}' > catalog
 echo '{"id":"h2","name":"Inn","city":"Oslo","price_cents":9900}' > feed
-"$PROGRAM" catalog feed > out
+"$PROGRAM" run catalog feed > out
 grep -qx '1 added, 0 changed, 1 removed' out
