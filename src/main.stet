@@ -12,7 +12,7 @@ import ./simulation { Delay, Loss, Percent, Plan, WorkerCount }
 
 // Simulates workers that share the import of one hotel feed.
 type Command =
-  | run(Import)     // import a feed, and print how the catalog should change
+  | run(Import)     // import a feed, and print the changes and who read which bytes
   | sample(Sample)  // print a made-up catalog, or a later feed for it
 
 Command is cli.Cli
@@ -86,8 +86,7 @@ fn run_import(options: Import) -> u8 {
   outcome = run.cluster.conclude(catalog)
   io.with_stdout(add => {
     if not options.quiet { report.list_changes(outcome.changes, add) }
-    for problem in report.describe_garbled(run.cluster.bytes, outcome.lines) { add("{problem}\n") }
-    add(report.count_changes(outcome.changes))
+    add(report.summarize(run, outcome))
   })
 
   if outcome.changes.doubt is none { 0 } else { 1 }

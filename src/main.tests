@@ -7,14 +7,25 @@ fn with_feed(feed: Str, scene: fn()) {
   scenarios.run(main, autostart: false, files: [("catalog", catalog), ("feed", feed)], scene)
 }
 
-test "prints the additions, changes and removals" with scenarios {
+test "prints the additions, changes and removals, and the map" with scenarios {
   with_feed(listing("a") + listing("b", 200) + listing("d"), () => {
-    counts = "1 added, 1 changed, 1 removed\n"
-    expect run_command("run catalog feed") == CommandResult {
-      stdout: "add {listing("d")}change {listing("b", 200)}remove \"c\"\n{counts}",
-    }
+    changes = "add {listing("d")}change {listing("b", 200)}remove \"c\"\n"
+    summary = """
+      worker 1  ################################................................
+      worker 2  ................................################################
 
-    expect run_command("run catalog feed --quiet") == CommandResult { stdout: counts }
+      from   to  lines  read by   how it got them
+         0  102      2  worker 1  first share
+       102  204      1  worker 2  first share, cut mid-line
+
+      204 of 204 bytes and 3 lines imported in 200ms
+      0 splits, 0 rescues, 0 of 14 messages lost
+      1 added, 1 changed, 1 removed
+
+      """
+    command = "run catalog feed --workers 2 --delay 0s"
+    expect run_command(command) == CommandResult { stdout: changes + summary }
+    expect run_command("{command} --quiet") == CommandResult { stdout: summary }
   })
 }
 
@@ -22,11 +33,13 @@ test "a garbled line is named, and withholds removals" with scenarios {
   with_feed(listing("a") + "\n" + listing("") + listing("b")[..30], () => {
     result = run_command("run catalog feed")
     expect result.exit_code == 1
-    expect result.stdout.lines() == [
+    expect result.stdout.lines()[..2] == [
       `line 3 wasn't understood: "id": can't be empty`,
       "line 4 wasn't understood: must be JSON, but ends too soon",
-      "0 added, 0 changed, removals withheld: some lines weren't understood",
     ]
+
+    expect result.stdout.lines().last()
+      == "0 added, 0 changed, removals withheld: some lines weren't understood"
   })
 }
 
@@ -75,5 +88,27 @@ test "a sample feed differs a little from its catalog" with scenarios {
 
     result = run_command("run catalog feed --quiet")
     expect result.exit_code == 0 and result.stdout.ends_with("4 added, 4 changed, 5 removed\n")
+  })
+}
+
+test "an import that loses its only worker shows the gap, and removes nothing" with scenarios {
+  with_feed(listing("d") + listing("e", 100, 100), () => {
+    result = run_command("run catalog feed --workers 1 --delay 0s --crash 1@1s -q")
+    expect result == CommandResult {
+      exit_code: 1,
+      stdout: """
+        worker 1  ########+.......................................................
+        unread    ........+#######################################################
+
+        from   to  lines  read by   how it got them
+           0   68      1  worker 1  first share
+          68  535         nobody
+
+        68 of 535 bytes and 1 line imported in 2.1s
+        0 splits, 0 rescues, 0 of 15 messages lost
+        1 added, 0 changed, removals withheld: some bytes weren't read
+
+        """,
+    }
   })
 }

@@ -1,8 +1,21 @@
 // Words the outcome of an import. Text from a feed is printed as JSON, so it can't forge a line.
 import io
 import json
+import ./byte_map
 import ./changes { Changes }
+import ./cluster { Outcome }
 import ./feed { Line }
+import ./simulation { Simulation }
+
+// All that's printed after the list of changes.
+pub fn summarize(run: Simulation, outcome: Outcome) -> Text {
+  cluster = run.cluster
+  garbled = describe_garbled(cluster.bytes, outcome.lines).map(problem => "{problem}\n").join("")
+  map = byte_map.draw(
+    cluster.coordinator.ledger, cluster.workers.size, cluster.bytes, outcome.lines,
+  )
+  garbled + map + count_work(run, outcome.lines.size) + count_changes(outcome.changes)
+}
 
 pub fn list_changes(changes: Changes, add: fn([u8]) fails io.Error) {
   for hotel in changes.added { add("add {json.encode(hotel)}\n") }
@@ -23,7 +36,19 @@ pub fn describe_garbled(bytes: [u8], lines: [Line]) -> List<Text> {
   descriptions
 }
 
-pub fn count_changes(changes: Changes) -> Text {
+fn count_work(run: Simulation, line_count: Int) -> Text {
+  ledger = run.cluster.coordinator.ledger
+  read = ledger.tasks.sum(task => task.saved - task.start)
+  splits = ledger.tasks.count(task => task.origin is :tail(_))
+  rescues = ledger.tasks.count(task => task.origin is :leftover(_) and task.reader is not none)
+  sent = run.cluster.network.sent_count
+  "{read.with_commas()} of {ledger.feed_size.with_noun("byte", "bytes")} "
+    + "and {line_count.with_noun("line", "lines")} imported in {run.now}\n"
+    + "{splits.with_noun("split", "splits")}, {rescues.with_noun("rescue", "rescues")}, "
+    + "{run.lost_count.with_commas()} of {sent.with_noun("message", "messages")} lost\n"
+}
+
+fn count_changes(changes: Changes) -> Text {
   removals = match changes.doubt {
     none => "{changes.removed.size.with_commas()} removed"
     some(doubt) => "removals withheld: {doubt.reason}"
