@@ -2,9 +2,10 @@
 // order. A worker that has crashed is one that never gets another step.
 import ./changes { Catalog, Changes }
 import ./coordinator { Coordinator, MinTail }
-import ./feed { Line }
-import ./ledger { WorkerId }
+import ./feed { Line, are_true_to, copies, starts_line }
+import ./ledger { TaskId, WorkerId, has_saved }
 import ./network { MessageId, Network }
+import ./safety { Facts, Promise, is_message_sound, is_task_sound, is_worker_sound }
 import ./store { Store }
 import ./worker { Worker }
 
@@ -14,6 +15,32 @@ pub type Cluster {
   pub readonly workers: List<Worker>,
   pub readonly store: Store,
   pub readonly network: Network,
+  promises: ProofOnly<SpecMap<TaskId, Promise>> = proof_only(SpecMap()),
+}
+  claim @coordinator.ledger.feed_size == @bytes.size
+
+  // After any steps in any order, the store has each line at most once, in the task that holds its
+  // first byte. So no saved line is in a range that was given away. safety.stet has the details.
+  claim every id: TaskId { is_task_sound(@facts(), id) }
+  claim every id, worker in @workers { worker.id == id and is_worker_sound(@facts(), worker) }
+  claim every _, message in @network.in_flight { is_message_sound(@facts(), message) }
+
+spec fn Cluster.facts(self) -> Facts {
+  Facts {
+    bytes: @bytes,
+    tasks: @coordinator.ledger.tasks,
+    checkpoints: @store.checkpoints,
+    promises: @promises,
+  }
+}
+
+// Brings the promise for a worker's task up to date, after a step that may have moved it.
+spec fn with_promise(
+  promises: SpecMap<TaskId, Promise>,
+  worker: Worker,
+) -> SpecMap<TaskId, Promise> {
+  job = worker.job else return promises
+  promises.with_entry(job.task, Promise { imported: job.imported, end: job.end })
 }
 
 pub data Outcome { lines: List<Line>, changes: Changes }
@@ -33,7 +60,9 @@ pub fn Cluster.new(
 
 // Returns the line that the worker has taken up, if any.
 pub fn Cluster.read_next(edit self, worker: WorkerId) -> Line? {
-  @workers[worker].read_next(@bytes)
+  line = @workers[worker].read_next(@bytes)
+  @promises = proof_only(with_promise(@promises, @workers[worker]))
+  line
 }
 
 pub fn Cluster.beat(edit self, worker: WorkerId) {
@@ -41,9 +70,7 @@ pub fn Cluster.beat(edit self, worker: WorkerId) {
   @network.send(@workers[worker].report())
 }
 
-pub fn Cluster.tick(edit self, now: Duration) {
-  for seal in take @coordinator.tick(now) { @network.send(seal) }
-}
+pub fn Cluster.tick(edit self, now: Duration) { @network.send_all(@coordinator.tick(now)) }
 
 pub fn Cluster.deliver(edit self, id: MessageId, now: Duration) {
   require @network.in_flight.has(id)
@@ -54,8 +81,14 @@ pub fn Cluster.deliver(edit self, id: MessageId, now: Duration) {
       if @coordinator.direct(worker, progress?.task, now) is some(order) { @network.send(order) }
     }
     :sealed(task, saved) => @coordinator.note_seal(task, saved)
-    :assign(worker, assignment) => @workers[worker].accept(assignment)
-    :split(worker, task, at) => @network.send(@workers[worker].split(task, at))
+    :assign(worker, assignment) => {
+      @workers[worker].accept(assignment)
+      @promises = proof_only(with_promise(@promises, @workers[worker]))
+    }
+    :split(worker, task, at) => {
+      @network.send(@workers[worker].split(task, at))
+      @promises = proof_only(with_promise(@promises, @workers[worker]))
+    }
     :committed(worker, task, saved) => {
       if @workers[worker].confirm(task, saved) is some(report) { @network.send(report) }
     }
@@ -69,8 +102,24 @@ pub fn Cluster.forget(edit self, id: MessageId) { @network.forget(id) }
 
 // Collects from the store the lines that the coordinator knows to be saved, in the feed's order.
 fn Cluster.imported_lines(self) -> List<Line> {
+  claim are_true_to(result, @bytes)
+  claim every at: Int {
+    copies(result, at) == Int(starts_line(@bytes, at) and @coordinator.ledger.covers(at))
+  }
+
   var lines = List<Line>()
   for id, task in @coordinator.ledger.tasks {
+    invariant are_true_to(lines, @bytes)
+    invariant every at: Int {
+      copies(lines, at)
+        == if starts_line(@bytes, at) {
+          @coordinator.ledger.tasks[..id].count(earlier => has_saved(earlier, at))
+        } else {
+          0
+        }
+    }
+
+    prove is_task_sound(@facts(), id)
     if @store.checkpoints.get(id) is some(checkpoint) {
       lines.append(feed.within(checkpoint.lines, task.start, task.saved))
     }
@@ -82,6 +131,29 @@ fn Cluster.imported_lines(self) -> List<Line> {
 
 // Says how the catalog should change, if the import stops here.
 pub fn Cluster.conclude(self, catalog: Catalog) -> Outcome {
+  // Each line is imported once if its first byte is covered, and otherwise not at all.
+  claim every at: Int {
+    copies(result.lines, at) == Int(starts_line(@bytes, at) and @coordinator.ledger.covers(at))
+  }
+
+  // It's imported whole, wherever the cuts fell.
+  claim are_true_to(result.lines, @bytes)
+
+  // No hotel is removed until every byte is covered.
+  claim if not result.changes.removed.is_empty() {
+    every byte in 0..@bytes.size { @coordinator.ledger.covers(byte) }
+  }
+
+  // Nor is one removed if any line of the file itself is garbled, or lists it.
+  claim every id in result.changes.removed {
+    every at in 0..@bytes.size {
+      if starts_line(@bytes, at) {
+        feed.read_line(@bytes, at).entry is not :garbled(_)
+          and not changes.lists(feed.read_line(@bytes, at), id)
+      }
+    }
+  }
+
   lines = @imported_lines()
   found = changes.compare(catalog, lines, @coordinator.ledger.is_complete())
   Outcome { lines, changes: found }

@@ -62,6 +62,12 @@ pub fn Coordinator.note_seal(edit self, id: TaskId, saved: Size) {
   @ledger.record(id, saved, saved, :leftover(id))
 }
 
+pub spec fn is_assignment(ledger: Ledger, message: Message) -> Bool {
+  :assign(worker, order) = message else return false
+  task = ledger.tasks.get(order.task) else return false
+  task.reader == worker and order.start == task.start and order.end == task.end
+}
+
 // Answers a report from a worker, which said that it's on the task `reported`.
 pub fn Coordinator.direct(
   edit self,
@@ -69,6 +75,9 @@ pub fn Coordinator.direct(
   reported: TaskId?,
   now: Duration,
 ) -> Message? {
+  // It only assigns a task to that task's one reader, and with the range that the ledger has.
+  claim if result is some(order) { order is :split(_, _, _) or is_assignment(@ledger, order) }
+
   edit peer = @peers.get_or_insert(worker, Peer {})
   peer.heard_at = now
   if open_task(@ledger, peer) is some(id) {
@@ -91,6 +100,11 @@ pub fn Coordinator.direct(
 
 // Runs once in each heartbeat, and asks the store to seal the tasks of silent workers.
 pub fn Coordinator.tick(edit self, now: Duration) -> List<Message> {
+  claim identical(@ledger, old @ledger)
+  claim every message in result {
+    message is :seal(id, start) and id < @ledger.tasks.size and start == @ledger.tasks[id].start
+  }
+
   var seals = List<Message>()
   for _, edit peer in @peers {
     id = open_task(@ledger, peer) else continue
@@ -129,6 +143,8 @@ fn ask_for_tail(
   min_tail: MinTail,
   now: Duration,
 ) -> Message? {
+  claim result is none or result is some(:split(_, _, _))
+
   var request: Message? = none, longest = min_tail - 1
   for worker, peer in peers {
     id = open_task(ledger, peer) else continue

@@ -28,6 +28,7 @@ pub fn read_line(feed: [u8], start: Size) -> Line {
   claim result.start == start and start < result.end <= feed.size
   claim result.end == feed.size or starts_line(feed, result.end)
   claim every at in start + 1..result.end { not starts_line(feed, at) }
+  claim result.entry == hotel.parse(feed[start..result.end])
 
   end = next_line_start(feed, start + 1)
   Line { start, end, entry: hotel.parse(feed[start..end]) }

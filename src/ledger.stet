@@ -76,6 +76,10 @@ pub fn Ledger.record(edit self, id: TaskId, saved: Size, end: Size, origin: Orig
   }
 }
 
+pub spec fn Ledger.covers(self, byte: Int) -> Bool {
+  any task in @tasks { has_saved(task, byte) }
+}
+
 pub fn Ledger.is_complete(self) -> Bool {
   claim if result {
     every byte in 0..@feed_size { @tasks.count(task => has_saved(task, byte)) == 1 }

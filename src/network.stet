@@ -17,4 +17,12 @@ pub fn Network.send(edit self, take message: Message) {
   @sent_count += 1
 }
 
+pub fn Network.send_all(edit self, messages: [Message]) {
+  claim every id, message in @in_flight {
+    (old @in_flight).get(id) == message or messages.has(message)
+  }
+
+  for message in messages { @send(message) }
+}
+
 pub fn Network.forget(edit self, id: MessageId) { _ = @in_flight.swap_remove(id) }
