@@ -1,0 +1,36 @@
+#!/bin/sh
+# Has the built program, $PROGRAM, import a million hotels through crashes and a bad network, and
+# compares what it prints with what awk finds. It runs in an empty folder.
+set -eu
+export LC_ALL=C
+
+"$PROGRAM" sample catalog --hotels 1000000 > catalog
+"$PROGRAM" sample feed --hotels 1000000 > feed
+
+# Split at quotes, a sample line's fourth field is its id.
+awk -F'"' '
+  NR == FNR { known[$4] = $0; next }
+  !($4 in known) { print "add " $0; next }
+  known[$4] != $0 { print "change " $0 }
+  { delete known[$4] }
+  END { for (id in known) print "remove \"" id "\"" }
+' catalog feed | sort > expected
+
+"$PROGRAM" run catalog feed --workers 50 --loss 30 --repeats 20 --delay 300ms \
+  --crash 3@2s --crash 18@40s --isolate 7@1s..30s --join 10s > out
+grep -E '^(add|change|remove) ' out | sort | cmp - expected
+
+# The map's rows follow each other to the last byte, and their lines add up to the file's.
+mapped=$(tr -d , < out | awk '
+  $4 == "worker" && $1 ~ /^[0-9]+$/ { if ($1 != end + 0) exit; end = $2; lines += $3 }
+  END { print end, lines }
+')
+test "$mapped" = "$(($(wc -c < feed))) $(($(wc -l < feed)))"
+
+# A download that was cut off removes nothing.
+head -c 50000000 feed | sed '$s/}$//' > cut
+code=0
+"$PROGRAM" run catalog cut --workers 1000 > out || code=$?
+test "$code" = 1
+test "$(grep -c '^remove ' out)" = 0
+grep -q "removals withheld: some lines weren't understood" out
