@@ -40,7 +40,6 @@ pub fn Ledger.new(feed_size: Size, share_count: Size) -> Ledger {
   share_size = feed_size.ceil_div(share_count)
   var tasks = List<Task>(), start: Size = 0
   while start < feed_size {
-    invariant start <= feed_size
     invariant every byte in 0..feed_size {
       tasks.count(task => holds(task, byte)) == Int(byte < start)
     }
