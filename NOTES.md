@@ -17,3 +17,21 @@
 5. The map is true: each byte is in one range, and shows as read only if its lines were saved.
 6. While one worker lives and some messages get through, the import finishes, with the same
    additions, changes and removals as one reader would find alone.
+
+## Other rules
+- Only workers crash. The coordinator and the store don't, and the feed doesn't change meanwhile.
+- A crashed worker never returns. One that restarts is a new worker, added by `--join`.
+- Messages carry everything but the final read of the store's lines, which takes no time.
+- A blank line is understood. A line with an unknown, missing or repeated field, an empty id or a
+  negative price isn't, and is named in the output. Ids are compared byte for byte.
+- Additions and changes are printed even when removals are withheld. If bytes are unread, they come
+  from the covered lines alone, so an id's later line may not have been seen.
+- A line takes 1 ms to import, and 20 ms more for each photo.
+- Workers report and commit every 100 ms, and pause at 1,000 unconfirmed lines.
+- A worker that's silent for over 1 s loses its range. Each time, it gets twice as long in future.
+- The first shares are equal, and go to workers in the order that they're first heard from.
+- The worker with the most unread bytes is asked for half of them.
+- At `--deadline`, lines that are saved but not yet reported count as unread.
+- So that a run ends in reasonable time, it starts with at most 1,000 workers, loses at most 90% of
+  messages, delays each by at most 10 s (a repeat by as much again), and schedules faults, joins
+  and the deadline within 24 hours.

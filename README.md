@@ -1,3 +1,78 @@
 # feedsplit
 
-Simulates workers that share the import of one hotel feed. See SPEC.md.
+Simulated workers share the import of one large hotel feed. When some run out of work, the busy
+ones give away their unread tails. The command prints the additions, changes and removals for a
+catalog, and a map of who read which bytes. It changes no files.
+
+    stet build -o tmp/feedsplit && cd tmp
+    ./feedsplit sample catalog > catalog.jsonl
+    ./feedsplit sample feed > feed.jsonl
+    ./feedsplit run catalog.jsonl feed.jsonl --crash 2@1s --loss 20 --quiet
+
+```text
+worker 1  ################......++.++.....................................
+worker 2  ................####+...........................................
+worker 3  ....................+#+...+#####################################
+worker 4  .......................+#+......################################
+
+   from       to  lines  read by   how it got them
+      0   43,398    510  worker 1  first share
+ 43,398   56,943    156  worker 2  first share, cut mid-line
+ 56,943   61,666     38  worker 3  rescued from worker 2
+ 61,666   64,121     20  worker 1  given by worker 3, cut mid-line
+ 64,121   64,455      2  worker 4  given by worker 1, cut mid-line
+ 64,455   68,213     31  worker 4  given by worker 3, cut mid-line
+ 68,213   71,821     40  worker 1  given by worker 4, cut mid-line
+ 71,821   86,796    175  worker 3  given by worker 2, cut mid-line
+ 86,796  130,194    504  worker 4  first share, cut mid-line
+130,194  173,592    503  worker 3  first share, cut mid-line
+
+173,592 of 173,592 bytes and 1,979 lines imported in 6.4s
+5 splits, 1 rescue, 95 of 465 messages lost
+20 added, 24 changed, 21 removed
+```
+
+A column of the picture is `#` if that worker read all of it, and `+` if it read some. Without
+`--quiet`, a line comes first for each `add`, `change` and `remove`. With no faults this import
+takes 3.8 simulated seconds, or 10.7 with `--no-splits`. `./feedsplit run --help` lists the other
+faults, and the same options always give the same run.
+
+The catalog and the feed both have one hotel on each line, whose `photos` may be left out:
+
+    {"id":"h1","name":"Old Lodge","city":"Oslo","price_cents":9900,"photos":["1.jpg"]}
+
+The exit code is 0 for a full import, 1 if removals were withheld, and 2 for a bad option, a file
+that can't be read or a garbled catalog. Both files are held in memory: two million hotels (180 MB
+in each file) take about 4 seconds and 1.3 GB.
+
+## How it works
+A line belongs to the byte range that holds its first byte, so a cut can fall anywhere.
+
+- A **worker** (src/worker.stet) reads its range, commits lines to the store, and reports its
+  position and its end. It agrees to a cut only beyond the last line that it has begun.
+- The **store** (src/store.stet) saves a range's lines and its position in one step. Once a range
+  is sealed, it takes no more lines for it.
+- The **coordinator** (src/coordinator.stet) merges reports into a ledger, and hands a tail to an
+  idle worker once its owner has reported giving it up. If a worker goes silent, it has the store
+  seal that range, and hands out the rest from the saved position.
+
+src/cluster.stet wires them to the network, and src/simulation.stet adds time and faults.
+
+## What's proved
+These hold for any feed and any number of workers, whichever of them crash or stall, and however
+messages are lost, repeated, delayed or reordered. src/safety.stet has the argument.
+
+- Each line that starts in the covered bytes is imported once and whole, and no other line is.
+- A worker never gives away a line that it has committed, sent or begun.
+- Each byte is in exactly one range of the ledger, and counts as covered only if the store has the
+  line that starts there, if there is one.
+- No hotel is removed until every byte is covered and every line of the file is understood.
+- A hotel that any line of the file lists is never removed.
+
+## What's only tested
+- That an import finishes while one worker lives, that it then removes the absent hotels, and that
+  splitting makes it faster.
+- Reading a line's JSON, and so which lines count as understood.
+- The additions and changes. Generated runs with faults are compared with a plain model, and an
+  import of a million hotels with awk.
+- The simulator, the command line, and printing the results and the map.
