@@ -20,11 +20,31 @@ pub data Changes {
 
 pub spec fn lists(line: Line, id: Text) -> Bool { line.entry is :hotel(hotel) and hotel.id == id }
 
-// If an id is repeated, the later line wins.
+// The line at `index` has this hotel, and no later line has its id.
+pub spec fn wins_at(lines: [Line], index: Int, hotel: Frozen<Hotel>) -> Bool {
+  0 <= index < lines.size
+    and lines[index].entry == :hotel(hotel)
+    and every later in index + 1..lines.size { not lists(lines[later], hotel.id) }
+}
+
+pub spec fn wins(lines: [Line], hotel: Frozen<Hotel>) -> Bool {
+  any index in 0..lines.size { wins_at(lines, index, hotel) }
+}
+
+pub spec fn has_distinct_ids(hotels: [Frozen<Hotel>]) -> Bool {
+  every later in 0..hotels.size {
+    every earlier in 0..later { hotels[earlier].id != hotels[later].id }
+  }
+}
+
 pub fn catalog_of(lines: [Line]) -> Catalog {
   claim every id: Text {
     result.has(id) == any line in lines { lists(line, id) }
   }
+
+  // If an id is repeated, the later line wins.
+  claim every id, hotel in result { hotel.id == id }
+  claim every hotel: Frozen<Hotel> { (result.get(hotel.id) == hotel) == wins(lines, hotel) }
 
   var catalog = Catalog()
   for line in lines {
@@ -43,6 +63,21 @@ fn find_doubt(lines: [Line], is_covered: Bool) -> Doubt? {
 
 // `lines` are in the feed's order, and `is_covered` says that they're all of its lines.
 pub fn compare(catalog: Catalog, lines: [Line], is_covered: Bool) -> Changes {
+  // Each id's last line is an addition if the catalog lacks the id, and a change if it differs from
+  // what the catalog has. Nothing else is either, whatever the doubt.
+  claim every hotel: Frozen<Hotel> {
+    result.added.has(hotel) == (wins(lines, hotel) and not catalog.has(hotel.id))
+  }
+
+  claim every hotel: Frozen<Hotel> {
+    result.changed.has(hotel)
+      == (wins(lines, hotel) and catalog.get(hotel.id) is some(known) and known != hotel)
+  }
+
+  // No id comes twice.
+  claim has_distinct_ids(result.added) and has_distinct_ids(result.changed)
+  claim every id in result.removed { result.removed.count_of(id) == 1 }
+
   // Nothing is removed until every byte is covered and every line understood.
   claim if not result.removed.is_empty() {
     is_covered and every line in lines { line.entry is not :garbled(_) }
@@ -65,6 +100,13 @@ pub fn compare(catalog: Catalog, lines: [Line], is_covered: Bool) -> Changes {
   listed = catalog_of(lines)
   var added = List<Frozen<Hotel>>(), changed = List<Frozen<Hotel>>(), removed = List<Text>()
   for id, hotel in listed {
+    invariant has_distinct_ids(added) and has_distinct_ids(changed)
+    invariant every seen: Frozen<Hotel> {
+      is_done = listed.get(seen.id) == seen and not _rest.has(seen.id)
+      added.has(seen) == (is_done and not catalog.has(seen.id))
+        and changed.has(seen) == (is_done and catalog.get(seen.id) is some(known) and known != seen)
+    }
+
     match catalog.get(id) {
       none => added.push(hotel)
       some(known) => if known != hotel { changed.push(hotel) }
@@ -74,6 +116,8 @@ pub fn compare(catalog: Catalog, lines: [Line], is_covered: Bool) -> Changes {
   doubt = find_doubt(lines, is_covered)
   if doubt is none {
     for id, _ in catalog {
+      invariant every gone in removed { removed.count_of(gone) == 1 and not _rest.has(gone) }
+
       if not listed.has(id) { removed.push(id) }
     }
   }

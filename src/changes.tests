@@ -32,3 +32,21 @@ test "the later of two lines with one id wins" {
   expect compare_with(listing("d") + listing("d", 200)).added.map(hotel => hotel.price_cents)
     == [200]
 }
+
+test "a difference in any one field is a change" {
+  (from, to) = each(("Inn", "inn"), ("Oslo", "Oslo "), ("100", "101"), ("[]", `["p"]`))
+  changes = compare_with(listing("a") + listing("b").replace(from, to) + listing("c"))
+  expect ids(changes.changed) == "b" and changes.added.is_empty() and changes.removed.is_empty()
+}
+
+test "the same hotel, written another way, is no change" {
+  other = ` {"price_cents":100, "city":"\u004fslo", "name":"Inn", "id":"c"}`
+  expect compare_with(listing("a") + listing("b") + other)
+    == Changes { added: [], changed: [], removed: [], doubt: none }
+}
+
+test "ids are compared byte for byte" {
+  id = each("C", "c ")
+  changes = compare_with(listing("a") + listing("b") + listing(id))
+  expect ids(changes.added) == id and changes.removed == ["c"]
+}
