@@ -97,6 +97,17 @@ pub fn compare(catalog: Catalog, lines: [Line], is_covered: Bool) -> Changes {
     }
   }
 
+  // A doubt withholds every removal, and names the first thing that's wrong.
+  claim result.doubt is none or result.removed.is_empty()
+  spec is_understood = every line in lines { line.entry is not :garbled(_) }
+  spec has_hotels = any line in lines { line.entry is :hotel(_) }
+  claim match result.doubt {
+    some(:unread_bytes) => not is_covered
+    some(:garbled_lines) => is_covered and not is_understood
+    some(:no_hotels) => is_covered and is_understood and not has_hotels
+    none => is_covered and is_understood and has_hotels
+  }
+
   listed = catalog_of(lines)
   var added = List<Frozen<Hotel>>(), changed = List<Frozen<Hotel>>(), removed = List<Text>()
   for id, hotel in listed {
@@ -123,4 +134,22 @@ pub fn compare(catalog: Catalog, lines: [Line], is_covered: Bool) -> Changes {
   }
 
   Changes { added, changed, removed, doubt }
+}
+
+// Once all of a file's lines are imported, they say just what the file does.
+pub proof fn lines_speak_for_file(lines: [Line], bytes: List<u8>) {
+  require feed.are_lines_of(lines, bytes, 0, bytes.size)
+  claim feed.is_understood(bytes) == every line in lines { line.entry is not :garbled(_) }
+  claim feed.has_hotels(bytes) == any line in lines { line.entry is :hotel(_) }
+  claim every id: Text {
+    feed.lists(bytes, id) == any line in lines { lists(line, id) }
+  }
+
+  prove every line in lines { feed.copies(lines, line.start) > 0 }
+  prove every line in lines { feed.entry_at(bytes, line.start) == line.entry }
+  prove every at in 0..bytes.size {
+    if feed.starts_line(bytes, at) {
+      feed.copies(lines, at) > 0 and any line in lines { line.start == at }
+    }
+  }
 }

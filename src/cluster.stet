@@ -154,7 +154,26 @@ pub fn Cluster.conclude(self, catalog: Catalog) -> Outcome {
     }
   }
 
+  // A doubt is true of the file and of what was covered, and there's one whenever there should be.
+  spec is_covered = every byte in 0..@bytes.size { @coordinator.ledger.covers(byte) }
+  claim match result.changes.doubt {
+    some(:unread_bytes) => not is_covered
+    some(:garbled_lines) => is_covered and not feed.is_understood(@bytes)
+    some(:no_hotels) => is_covered and feed.is_understood(@bytes) and not feed.has_hotels(@bytes)
+    none => is_covered and feed.is_understood(@bytes) and feed.has_hotels(@bytes)
+  }
+
+  // With no doubt, each hotel that the file leaves out is removed, once. No other ever is.
+  claim every id: Text {
+    result.changes.removed.count_of(id)
+      == Int(result.changes.doubt is none and catalog.has(id) and not feed.lists(@bytes, id))
+  }
+
   lines = @imported_lines()
+  proof {
+    if is_covered { changes.lines_speak_for_file(lines, @bytes) }
+  }
+
   found = changes.compare(catalog, lines, @coordinator.ledger.is_complete())
   Outcome { lines, changes: found }
 }

@@ -60,6 +60,27 @@ pub spec fn are_true_to(lines: [Line], feed: [u8]) -> Bool {
   }
 }
 
+// What the line that starts at this byte says, if one does.
+pub spec fn entry_at(feed: [u8], at: Int) -> Entry? {
+  if starts_line(feed, at) { read_line(feed, at).entry } else { none }
+}
+
+pub spec fn is_understood(feed: [u8]) -> Bool {
+  every at in 0..feed.size { entry_at(feed, at) is not some(:garbled(_)) }
+}
+
+pub spec fn has_hotels(feed: [u8]) -> Bool {
+  any at in 0..feed.size { entry_at(feed, at) is some(:hotel(_)) }
+}
+
+pub spec fn lists_at(feed: [u8], at: Int, id: Text) -> Bool {
+  entry_at(feed, at) is some(:hotel(listed)) and listed.id == id
+}
+
+pub spec fn lists(feed: [u8], id: Text) -> Bool {
+  any at in 0..feed.size { lists_at(feed, at, id) }
+}
+
 // Returns the lines that belong to the bytes `from..to`.
 pub fn within(lines: [Line], from: Size, to: Size) -> List<Line> {
   claim every at: Int {

@@ -84,5 +84,22 @@ pub fn Ledger.is_complete(self) -> Bool {
     every byte in 0..@feed_size { @tasks.count(task => has_saved(task, byte)) == 1 }
   }
 
+  // It says no only if there's a byte that nobody has saved.
+  claim result == every byte in 0..@feed_size { @covers(byte) }
+
+  prove every task in @tasks {
+    if task.saved < task.end { not @covers(task.saved) }
+  } by {
+    held_once(@tasks, task.saved)
+  }
+
   @tasks.all(task => task.is_finished())
+}
+
+proof fn held_once(tasks: [Task], byte: Int) {
+  claim if tasks.count(task => holds(task, byte)) <= 1 {
+    every id, task in tasks {
+      every earlier in 0..id { not (holds(task, byte) and holds(tasks[earlier], byte)) }
+    }
+  }
 }
