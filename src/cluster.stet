@@ -2,7 +2,8 @@
 // order. A worker that has crashed is one that never gets another step.
 import ./changes { Catalog, Changes }
 import ./coordinator { Coordinator, MinTail }
-import ./feed { Line, are_true_to, copies, starts_line }
+import ./feed { Line, are_in_order, are_true_to, copies, starts_line }
+import ./hotel { Hotel }
 import ./ledger { TaskId, WorkerId, has_saved }
 import ./network { MessageId, Network }
 import ./safety { Facts, Promise, is_message_sound, is_task_sound, is_worker_sound }
@@ -103,6 +104,7 @@ pub fn Cluster.forget(edit self, id: MessageId) { @network.forget(id) }
 // Collects from the store the lines that the coordinator knows to be saved, in the feed's order.
 fn Cluster.imported_lines(self) -> List<Line> {
   claim are_true_to(result, @bytes)
+  claim are_in_order(result)
   claim every at: Int {
     copies(result, at) == Int(starts_line(@bytes, at) and @coordinator.ledger.covers(at))
   }
@@ -126,7 +128,27 @@ fn Cluster.imported_lines(self) -> List<Line> {
   }
 
   lines.sort_by_int(line => line.start)
+  prove every at: Int { copies(lines, at) <= 1 }
+  prove every later in 0..lines.size {
+    every earlier in 0..later { lines[earlier].start != lines[later].start }
+  } by {
+    feed.single_copies_differ(lines, earlier, later)
+  }
+
   lines
+}
+
+// The covered line that starts at this byte has this hotel, and no later covered line has its id.
+spec fn Cluster.is_latest_at(self, at: Int, hotel: Frozen<Hotel>) -> Bool {
+  @coordinator.ledger.covers(at)
+    and feed.entry_at(@bytes, at) == :hotel(hotel)
+    and every later in at + 1..@bytes.size {
+      not (@coordinator.ledger.covers(later) and feed.lists_at(@bytes, later, hotel.id))
+    }
+}
+
+pub spec fn Cluster.is_latest(self, hotel: Frozen<Hotel>) -> Bool {
+  any at in 0..@bytes.size { @is_latest_at(at, hotel) }
 }
 
 // Says how the catalog should change, if the import stops here.
@@ -138,6 +160,23 @@ pub fn Cluster.conclude(self, catalog: Catalog) -> Outcome {
 
   // It's imported whole, wherever the cuts fell.
   claim are_true_to(result.lines, @bytes)
+
+  // The lines are in the file's order, whoever read them first.
+  claim are_in_order(result.lines)
+
+  // Each id's last covered line is an addition if the catalog lacks the id, and a change if it
+  // differs from what the catalog has. Nothing else is either, and no id comes twice.
+  claim every hotel: Frozen<Hotel> {
+    result.changes.added.has(hotel) == (@is_latest(hotel) and not catalog.has(hotel.id))
+  }
+
+  claim every hotel: Frozen<Hotel> {
+    result.changes.changed.has(hotel)
+      == (@is_latest(hotel) and catalog.get(hotel.id) is some(known) and known != hotel)
+  }
+
+  claim changes.has_distinct_ids(result.changes.added)
+  claim changes.has_distinct_ids(result.changes.changed)
 
   // No hotel is removed until every byte is covered.
   claim if not result.changes.removed.is_empty() {
@@ -174,6 +213,38 @@ pub fn Cluster.conclude(self, catalog: Catalog) -> Outcome {
     if is_covered { changes.lines_speak_for_file(lines, @bytes) }
   }
 
+  prove every hotel: Frozen<Hotel> { changes.wins(lines, hotel) == @is_latest(hotel) } by {
+    latest_line_wins(self, lines, hotel)
+  }
+
   found = changes.compare(catalog, lines, @coordinator.ledger.is_complete())
   Outcome { lines, changes: found }
+}
+
+// The last of the imported lines to list an id is the last covered one in the file to do so.
+proof fn latest_line_wins(cluster: Cluster, lines: [Line], hotel: Frozen<Hotel>) {
+  spec bytes = cluster.bytes
+  spec ledger = cluster.coordinator.ledger
+
+  require are_true_to(lines, bytes), are_in_order(lines)
+  require every at: Int {
+    copies(lines, at) == Int(starts_line(bytes, at) and ledger.covers(at))
+  }
+
+  claim changes.wins(lines, hotel) == cluster.is_latest(hotel)
+
+  prove every line in lines { copies(lines, line.start) > 0 }
+  prove every line in lines {
+    ledger.covers(line.start) and feed.entry_at(bytes, line.start) == line.entry
+  }
+
+  prove every at in 0..bytes.size {
+    if starts_line(bytes, at) and ledger.covers(at) {
+      copies(lines, at) > 0 and any line in lines { line.start == at }
+    }
+  }
+
+  prove every index, line in lines {
+    changes.wins_at(lines, index, hotel) == cluster.is_latest_at(line.start, hotel)
+  }
 }

@@ -60,6 +60,12 @@ pub spec fn are_true_to(lines: [Line], feed: [u8]) -> Bool {
   }
 }
 
+pub spec fn are_in_order(lines: [Line]) -> Bool {
+  every later in 0..lines.size {
+    every earlier in 0..later { lines[earlier].start < lines[later].start }
+  }
+}
+
 // What the line that starts at this byte says, if one does.
 pub spec fn entry_at(feed: [u8], at: Int) -> Entry? {
   if starts_line(feed, at) { read_line(feed, at).entry } else { none }
@@ -90,4 +96,9 @@ pub fn within(lines: [Line], from: Size, to: Size) -> List<Line> {
   claim every line in result { lines.has(line) }
 
   lines.filter(line => from <= line.start < to)
+}
+
+pub proof fn single_copies_differ(lines: [Line], earlier: Int, later: Int) {
+  require 0 <= earlier < later < lines.size, copies(lines, lines[later].start) <= 1
+  claim lines[earlier].start != lines[later].start
 }
