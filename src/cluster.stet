@@ -138,6 +138,10 @@ fn Cluster.imported_lines(self) -> List<Line> {
   lines
 }
 
+pub spec fn Cluster.is_covered(self) -> Bool {
+  every byte in 0..@bytes.size { @coordinator.ledger.covers(byte) }
+}
+
 // The covered line that starts at this byte has this hotel, and no later covered line has its id.
 spec fn Cluster.is_latest_at(self, at: Int, hotel: Frozen<Hotel>) -> Bool {
   @coordinator.ledger.covers(at)
@@ -194,12 +198,11 @@ pub fn Cluster.conclude(self, catalog: Catalog) -> Outcome {
   }
 
   // A doubt is true of the file and of what was covered, and there's one whenever there should be.
-  spec is_covered = every byte in 0..@bytes.size { @coordinator.ledger.covers(byte) }
   claim match result.changes.doubt {
-    some(:unread_bytes) => not is_covered
-    some(:garbled_lines) => is_covered and not feed.is_understood(@bytes)
-    some(:no_hotels) => is_covered and feed.is_understood(@bytes) and not feed.has_hotels(@bytes)
-    none => is_covered and feed.is_understood(@bytes) and feed.has_hotels(@bytes)
+    some(:unread_bytes) => not @is_covered()
+    some(:garbled_lines) => @is_covered() and not feed.is_understood(@bytes)
+    some(:no_hotels) => @is_covered() and feed.is_understood(@bytes) and not feed.has_hotels(@bytes)
+    none => @is_covered() and feed.is_understood(@bytes) and feed.has_hotels(@bytes)
   }
 
   // With no doubt, each hotel that the file leaves out is removed, once. No other ever is.
@@ -210,7 +213,7 @@ pub fn Cluster.conclude(self, catalog: Catalog) -> Outcome {
 
   lines = @imported_lines()
   proof {
-    if is_covered { changes.lines_speak_for_file(lines, @bytes) }
+    if @is_covered() { changes.lines_speak_for_file(lines, @bytes) }
   }
 
   prove every hotel: Frozen<Hotel> { changes.wins(lines, hotel) == @is_latest(hotel) } by {

@@ -35,8 +35,14 @@ pub fn read_line(feed: [u8], start: Size) -> Line {
 }
 
 pub fn read_all(feed: [u8]) -> List<Line> {
+  claim are_lines_of(result, feed, 0, feed.size) and are_in_order(result)
+
   var lines = List<Line>(), at: Size = 0
   while at < feed.size {
+    invariant at == feed.size or starts_line(feed, at)
+    invariant are_lines_of(lines, feed, 0, at) and are_in_order(lines)
+    invariant every earlier in lines { earlier.start < at }
+
     line = read_line(feed, at)
     at = line.end
     lines.push(line)

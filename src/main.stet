@@ -68,14 +68,36 @@ fn Import.plan(self) -> Plan {
 type BadCatalog { problem: Text }
 
 fn read_catalog(file: cli.File) -> Catalog {
+  // The catalog has just the ids that its file lists, and no line of it was passed over as garbled.
+  claim if succeeds {
+    any io.read(path, _) returned bytes {
+      path == file.path()
+        and feed.is_understood(bytes)
+        and every id: Text { result.has(id) == feed.lists(bytes, id) }
+    }
+  }
+
   bytes = io.read(file.path())
   lines = feed.read_all(bytes)
+  proof changes.lines_speak_for_file(lines, bytes)
   if report.describe_garbled(bytes, lines).first() is some(problem) { fail BadCatalog { problem } }
   changes.catalog_of(lines)
 }
 
 // Returns the exit code, which is 1 if removals were withheld.
 fn run_import(options: Import) -> u8 {
+  claim if succeeds { result <= 1 }
+
+  // The code is 0 just if all of the feed's file was covered and understood, and lists a hotel.
+  claim if succeeds {
+    last io.read(path, _) returned bytes
+      and path == options.feed.path()
+      and last simulation.run returned run
+      and run.cluster.bytes == bytes
+      and (result == 0)
+        == (run.cluster.is_covered() and feed.is_understood(bytes) and feed.has_hotels(bytes))
+  }
+
   plan = options.plan()
   if not plan.is_valid() {
     fail cli.invalid("feedsplit", "--crash and --isolate need a worker that exists")
@@ -103,6 +125,9 @@ fn perform(command: Command) -> u8 {
 }
 
 fn main() -> u8 {
+  claim every run_import returned code { result == code }
+  claim if run_import failed { result == 2 }
+
   perform(cli.read<Command>("feedsplit")) catch e {
     match e {
       cli.Error(problem) => cli.report(problem)

@@ -25,6 +25,8 @@ pub fn list_changes(changes: Changes, add: fn([u8]) fails io.Error) {
 
 // Describes each line that wasn't understood. `lines` are in order, but some may be missing.
 pub fn describe_garbled(bytes: [u8], lines: [Line]) -> List<Text> {
+  claim result.size == lines.count(line => line.entry is :garbled(_))
+
   var descriptions = List<Text>(), number = 1, counted_to: Size = 0
   for line in lines {
     :garbled(reason) = line.entry else continue

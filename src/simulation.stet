@@ -69,6 +69,7 @@ fn import_time(line: Line) -> Duration {
 // coordinator has learned how far each got.
 pub fn run(take bytes: List<u8>, plan: Plan) -> Simulation {
   require plan.is_valid()
+  claim result.cluster.bytes == old bytes
 
   var simulation = Simulation {
     cluster: Cluster(bytes, plan.total_workers(), plan.workers, plan.min_tail),
