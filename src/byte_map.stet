@@ -1,7 +1,7 @@
 // The map of who read which bytes, as a picture and as a table.
 import unicode
 import ./feed { Line }
-import ./ledger { Ledger, Origin, WorkerId }
+import ./ledger { Ledger, Origin, Task, WorkerId, holds }
 
 const picture_width = 64
 
@@ -18,9 +18,28 @@ pub fn draw(ledger: Ledger, worker_count: Size, bytes: [u8], lines: [Line]) -> T
     + "\n"
 }
 
+// A stretch is a task's saved bytes, with its reader, or else its unsaved bytes, with nobody.
+spec fn is_part_of(stretch: Stretch, task: Task) -> Bool {
+  origin = task.origin
+  stretch == Stretch { start: task.start, end: task.saved, reader: task.reader, origin }
+    or stretch == Stretch { start: task.saved, end: task.end, reader: none, origin }
+}
+
 fn stretches_of(ledger: Ledger) -> List<Stretch> {
+  // Each byte is in exactly one stretch.
+  claim every byte in 0..ledger.feed_size { result.count(it => it.start <= byte < it.end) == 1 }
+  claim every stretch in result {
+    any task in ledger.tasks { is_part_of(stretch, task) }
+  }
+
+  tasks = ledger.tasks.sorted_by(task => task.start)
   var stretches = List<Stretch>()
-  for task in ledger.tasks.sorted_by(task => task.start) {
+  for index, task in tasks {
+    invariant every byte in 0..ledger.feed_size {
+      stretches.count(it => it.start <= byte < it.end)
+        == tasks[..index].count(it => holds(it, byte))
+    }
+
     origin = task.origin
     if task.start < task.saved {
       stretches.push(Stretch { start: task.start, end: task.saved, reader: task.reader, origin })

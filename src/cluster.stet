@@ -67,6 +67,13 @@ pub fn Cluster.read_next(edit self, worker: WorkerId) -> Line? {
 }
 
 pub fn Cluster.beat(edit self, worker: WorkerId) {
+  // A worker commits in its own name, and only to a task of which the ledger says it's the reader.
+  claim every id, message in @network.in_flight {
+    if message is :commit(from, batch) and (old @network.in_flight).get(id) != message {
+      from == worker and @coordinator.ledger.tasks.get(batch.task)?.reader == worker
+    }
+  }
+
   if @workers[worker].commit() is some(commit) { @network.send(commit) }
   @network.send(@workers[worker].report())
 }
@@ -250,4 +257,13 @@ proof fn latest_line_wins(cluster: Cluster, lines: [Line], hotel: Frozen<Hotel>)
   prove every index, line in lines {
     changes.wins_at(lines, index, hotel) == cluster.is_latest_at(line.start, hotel)
   }
+}
+
+// Covered bytes always have a reader, so the map never shows them as unread.
+pub proof fn covered_bytes_have_a_reader(cluster: Cluster, id: TaskId) {
+  claim if cluster.coordinator.ledger.tasks.get(id) is some(task) and task.saved > task.start {
+    task.reader is not none
+  }
+
+  prove is_task_sound(cluster.facts(), id)
 }

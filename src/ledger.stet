@@ -31,6 +31,15 @@ pub type Ledger {
   claim @assigned_count <= @tasks.size
   claim every id in @assigned_count..@tasks.size { @tasks[id].reader is none }
 
+  // A task keeps its start, its origin and its reader, so the map's credit for it can't move.
+  claim every method {
+    @tasks.size >= (old @tasks).size and every id, was in old @tasks {
+      @tasks[id].start == was.start
+        and @tasks[id].origin == was.origin
+        and (was.reader is none or @tasks[id].reader == was.reader)
+    }
+  }
+
 // Cuts the feed into equal shares, with no regard for its lines.
 pub fn Ledger.new(feed_size: Size, share_count: Size) -> Ledger {
   require share_count >= 1

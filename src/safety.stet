@@ -91,7 +91,7 @@ pub spec fn is_message_sound(facts: Facts, message: Message) -> Bool {
       and (facts.promises.has(order.task)
         or is_sealed(facts, order.task)
         or order.end <= facts.tasks[order.task].end)
-    :commit(_, batch) => batch.task < facts.tasks.size
+    :commit(worker, batch) => is_read_by(facts, batch.task, worker)
       and facts.promises.get(batch.task) is some(promise)
       and batch.to <= promise.imported
       and facts.tasks[batch.task].start <= batch.from <= stored(facts, batch.task)
