@@ -1,43 +1,88 @@
 // Compares whole simulated imports with a plain model, which calls none of the code.
-import ./changes
+import json
+import ./changes { Doubt }
 import ./faults { Crash, Isolation }
 import ./feed
-import ./fixtures { listing }
-import ./simulation { Plan }
+import ./simulation { Plan, Simulation }
 
-// There are few ids and prices, so that they often meet.
+// There are few ids and versions, so that they often meet. For each field, there are two versions
+// that differ in that field alone.
 type Id = a | b | c | d | e
-type Row { id: Id, is_dear: Bool, is_slow: Bool, has_blank_after: Bool }
-type Mishap { worker: u8, tenths: u8, is_crash: Bool }
 
-fn Row.price(self) -> Int {
-  if @is_dear { 200 } else { 100 }
+table Version  | title: Str | city: Str | price: Int | photo: Str | photo_count: Size {
+  plain        | "Inn"      | "Oslo"    | 100        | "p"        | 0
+  renamed      | "Château"  | "Oslo"    | 100        | "p"        | 0
+  dear         | "Inn"      | "Oslo"    | 200        | "p"        | 0
+  slow         | "Inn"      | "Oslo"    | 100        | "p"        | 30
+  slow_dear    | "Inn"      | "Oslo"    | 200        | "p"        | 30
+  slow_moved   | "Inn"      | "Zürich"  | 100        | "p"        | 30
+  slow_retaken | "Inn"      | "Oslo"    | 100        | "q"        | 30
 }
 
-fn Row.photo_count(self) -> Size {
-  if @is_slow { 30 } else { 0 }
+type Row { id: Id, version: Version, has_blank_after: Bool }
+type Damage = cut_short | unknown_field | run_together
+type Garbage { place: u8, damage: Damage }
+
+// Garbage is optional, so that many feeds have none, and their removals go ahead.
+pub type Supply { rows: List<Row>, garbage: List<Garbage>?, has_last_newline: Bool }
+pub type Mishap { worker: u8, tenths: u8, is_crash: Bool }
+
+type Meaning = hotel(Row) | blank | garbled
+type KnownLine { start: Size = 0, text: Text, meaning: Meaning }
+
+fn Row.to_json(self) -> Text {
+  photos = List.filled(@version.photo_count, "\"{@version.photo}\"").join(",")
+  "\{\"id\":\"{@id.name}\",\"name\":\"{@version.title}\",\"city\":\"{@version.city}\","
+    + "\"price_cents\":{@version.price},\"photos\":[{photos}]}"
 }
 
-fn text_of(rows: [Row]) -> Text {
-  rows
-    .map(row => {
-      listing(row.id.name, row.price(), row.photo_count())
-        + if row.has_blank_after { "\r\n" } else { "" }
-    })
-    .join("")
+fn Damage.line(self) -> Text {
+  whole = Row { id: :a, version: :plain, has_blank_after: false }.to_json()
+  match self {
+    :cut_short => "{whole[..20]}\n"
+    :unknown_field => whole.replace("photos", "pictures") + "\n"
+    :run_together => "{whole}{whole}\n"
+  }
 }
 
-fn expected(known: [Row], supplied: [Row], has_garbage: Bool) -> List<Text> {
+fn Supply.lines(self) -> List<KnownLine> {
+  var lines = List<KnownLine>()
+  for row in @rows {
+    lines.push(KnownLine { text: row.to_json() + "\n", meaning: :hotel(row) })
+    if row.has_blank_after { lines.push(KnownLine { text: "\r\n", meaning: :blank }) }
+  }
+
+  for garbage in @garbage else [] {
+    line = KnownLine { text: garbage.damage.line(), meaning: :garbled }
+    lines.insert(Int(garbage.place) % (lines.size + 1), line)
+  }
+
+  if not @has_last_newline and edit lines.last() is some(line) { _ = line.text.pop() }
+  for index in 1..lines.size {
+    lines[index].start = lines[index - 1].start + lines[index - 1].text.size
+  }
+
+  lines
+}
+
+pub fn Supply.to_bytes(self) -> List<u8> { @lines().map(line => line.text).join("").into_bytes() }
+
+fn expected_doubt(seen: [KnownLine], is_covered: Bool) -> Doubt? {
+  if not is_covered { return :unread_bytes }
+  if seen.any(line => line.meaning is :garbled) { return :garbled_lines }
+  if seen.all(line => line.meaning is :blank) { :no_hotels } else { none }
+}
+
+fn expected_verdicts(known: [Row], seen: [KnownLine], may_remove: Bool) -> List<Text> {
+  supplied = seen.filter_map(line => if line.meaning is :hotel(row) { some(row) } else { none })
   var verdicts = List<Text>()
   for id in Id.all {
     match (known.last_where(row => row.id == id), supplied.last_where(row => row.id == id)) {
       (none, none) => {}
-      (none, some(new)) => verdicts.push("add {id.name} {new.price()}")
-      (some(_), none) => if not has_garbage and not supplied.is_empty() {
-        verdicts.push("remove {id.name}")
-      }
-      (some(was), some(new)) => if (was.is_dear, was.is_slow) != (new.is_dear, new.is_slow) {
-        verdicts.push("change {id.name} {new.price()}")
+      (none, some(new)) => verdicts.push("add {new.to_json()}")
+      (some(_), none) => if may_remove { verdicts.push("remove {id.name}") }
+      (some(was), some(new)) => if was.version != new.version {
+        verdicts.push("change {new.to_json()}")
       }
     }
   }
@@ -45,8 +90,23 @@ fn expected(known: [Row], supplied: [Row], has_garbage: Bool) -> List<Text> {
   verdicts.sorted()
 }
 
+// Expects a run to have found what one reader would, who had only the lines in `seen`.
+fn expect_outcome(run: Simulation, known: [Row], seen: [KnownLine], is_covered: Bool) {
+  catalog = changes.catalog_of(feed.read_all(known.map(row => row.to_json()).join("\n")))
+  outcome = run.cluster.conclude(catalog)
+  found = outcome.changes.added.map(hotel => "add {json.encode(hotel)}")
+    + outcome.changes.changed.map(hotel => "change {json.encode(hotel)}")
+    + outcome.changes.removed.map(id => "remove {id}")
+
+  doubt = expected_doubt(seen, is_covered)
+  expect outcome.changes.doubt == doubt
+  expect found.sorted() == expected_verdicts(known, seen, doubt is none)
+  expect outcome.lines.map(line => (line.start, line.end - line.start, line.entry is :garbled(_)))
+    == seen.map(line => (line.start, line.text.size, line.meaning is :garbled))
+}
+
 // Worker 0 may be cut off, but never crashes.
-fn plan_of(seed: u64, mishaps: [Mishap]) -> Plan {
+pub fn plan_of(seed: u64, mishaps: [Mishap]) -> Plan {
   var plan = Plan { workers: 3, joins: [1s], min_tail: 8, seed, max_delay: 300ms, repeats: 20 }
   plan.loss = Int(seed % 4) * 20
   for mishap in mishaps {
@@ -64,18 +124,10 @@ fn plan_of(seed: u64, mishaps: [Mishap]) -> Plan {
 
 test "with one survivor, any run finds what one careful reader would" (
   known: List<Row>,
-  supplied: List<Row>,
-  has_garbage: Bool,
+  supply: Supply,
   seed: u64,
   mishaps: List<Mishap>,
 ) {
-  catalog = changes.catalog_of(feed.read_all(text_of(known)))
-  text = text_of(supplied) + if has_garbage { listing("a")[..20] } else { "" }
-  outcome = simulation.run(copy text.bytes, plan_of(seed, mishaps)).cluster.conclude(catalog)
-  found = outcome.changes.added.map(hotel => "add {hotel.id} {hotel.price_cents}")
-    + outcome.changes.changed.map(hotel => "change {hotel.id} {hotel.price_cents}")
-    + outcome.changes.removed.map(id => "remove {id}")
-
-  expect found.sorted() == expected(known, supplied, has_garbage)
-  expect outcome.lines.map(line => text[line.start..line.end]).join("") == text
+  run = simulation.run(supply.to_bytes(), plan_of(seed, mishaps))
+  expect_outcome(run, known, supply.lines(), is_covered: true)
 }
