@@ -1,5 +1,6 @@
 // Compares whole simulated imports with a plain model, which calls none of the code.
 import json
+import random
 import ./changes { Doubt }
 import ./faults { Crash, Isolation }
 import ./feed
@@ -26,6 +27,7 @@ type Garbage { place: u8, damage: Damage }
 // Garbage is optional, so that many feeds have none, and their removals go ahead.
 pub type Supply { rows: List<Row>, garbage: List<Garbage>?, has_last_newline: Bool }
 pub type Mishap { worker: u8, tenths: u8, is_crash: Bool }
+pub type Ending = deadline | all_crash
 
 type Meaning = hotel(Row) | blank | garbled
 type KnownLine { start: Size = 0, text: Text, meaning: Meaning }
@@ -122,6 +124,21 @@ pub fn plan_of(seed: u64, mishaps: [Mishap]) -> Plan {
   plan
 }
 
+// Ends the plan's run early. The times are drawn from the length of the whole run, since a time
+// that was generated blindly would mostly come before the first line is saved, or after the last.
+pub fn cut_short(take plan: Plan, supply: Supply, ending: Ending) -> Plan {
+  length = simulation.run(supply.to_bytes(), plan).now.ms()
+  var rng = random.new(~plan.seed)
+  match ending {
+    :deadline => plan.deadline = 1ms * rng.between(0, length)
+    :all_crash => for worker in 0..plan.total_workers() {
+      plan.crashes.push(Crash { worker, at: 1ms * rng.between(0, length) })
+    }
+  }
+
+  plan
+}
+
 test "with one survivor, any run finds what one careful reader would" (
   known: List<Row>,
   supply: Supply,
@@ -130,4 +147,22 @@ test "with one survivor, any run finds what one careful reader would" (
 ) {
   run = simulation.run(supply.to_bytes(), plan_of(seed, mishaps))
   expect_outcome(run, known, supply.lines(), is_covered: true)
+}
+
+test "a run that's cut short finds what its covered lines say, and with a gap removes nothing" (
+  known: List<Row>,
+  supply: Supply,
+  seed: u64,
+  mishaps: List<Mishap>,
+  ending: Ending,
+) {
+  bytes = supply.to_bytes()
+  run = simulation.run(bytes, cut_short(plan_of(seed, mishaps), supply, ending))
+  var is_read = List.filled(bytes.size, false)
+  for task in run.cluster.coordinator.ledger.tasks {
+    for byte in task.start..task.saved { is_read[byte] = true }
+  }
+
+  seen = supply.lines().filter(line => is_read[line.start])
+  expect_outcome(run, known, seen, is_covered: not is_read.has(false))
 }
