@@ -71,6 +71,12 @@ pub fn run(take bytes: List<u8>, plan: Plan) -> Simulation {
   require plan.is_valid()
   claim result.cluster.bytes == old bytes
 
+  var simulation = prepare(bytes, plan)
+  while simulation.step() {}
+  simulation
+}
+
+fn prepare(take bytes: List<u8>, plan: Plan) -> Simulation {
   var simulation = Simulation {
     cluster: Cluster(bytes, plan.total_workers(), plan.workers, plan.min_tail),
     plan,
@@ -83,7 +89,6 @@ pub fn run(take bytes: List<u8>, plan: Plan) -> Simulation {
   for worker in 0..plan.workers { simulation.schedule(0s, :beat(worker)) }
   for index, at in plan.joins { simulation.schedule(at, :beat(plan.workers + index)) }
   simulation.schedule(0s, :tick)
-  while simulation.step() {}
   simulation
 }
 

@@ -1,0 +1,86 @@
+// Compares the printed map of a run with what a witness saw happen in it.
+import ./model { Ending, Mishap, Supply }
+import ./witness { Saving, Witness }
+
+// A row for each task's savings, and one for each gap.
+fn expected_rows(witness: Witness, bytes: [u8]) -> List<Text> {
+  var rows = List<Text>(), at = 0
+  for savings in witness.heard_savings().chunks_by(saving => saving.task) {
+    Saving { task, worker, from, .. } = savings[0]
+    expect savings.all(saving => saving.worker == worker)
+    if at < from { rows.push("{at} {from} nobody") }
+    at = savings[savings.size - 1].to
+    line_count = savings.sum(saving => saving.line_count)
+    cut = if from > 0 and bytes[from - 1] != '\n' { " cut mid-line" } else { "" }
+    rows.push("{from} {at} {line_count} worker {worker + 1} {witness.source_of(task)}{cut}")
+  }
+
+  if at < bytes.size { rows.push("{at} {bytes.size} nobody") }
+  rows
+}
+
+// The table's rows without commas or padding. Gaps that touch are joined.
+fn printed_rows(listed: Str) -> List<Text> {
+  var rows = List<List<Text>>()
+  for line in listed.replace(",", "").lines()[1..] {
+    row = line.words().map(word => "{word}")
+    if row[2] == "nobody" and edit rows.last() is some(last) and last[1..] == [row[0], row[2]] {
+      last[1] = row[1]
+    } else {
+      rows.push(row)
+    }
+  }
+
+  rows.map(row => row.join(" "))
+}
+
+// Works out the picture a byte at a time.
+fn expected_picture(savings: [Saving], worker_count: Size, feed_size: Size) -> List<Text> {
+  var readers = List.filled<Text>(feed_size, "unread")
+  for saving in savings {
+    for byte in saving.from..saving.to { readers[byte] = "worker {saving.worker + 1}" }
+  }
+
+  var names = List.filled_by(worker_count, worker => "worker {worker + 1}")
+  if readers.has("unread") { names.push("unread") }
+  width = min(feed_size, 64)
+  names.map(name => {
+    marks = List.filled_by(width, column => {
+      shown = readers[column * feed_size / width..(column + 1) * feed_size / width]
+      if shown.all(reader => reader == name) { "#" } else if shown.has(name) { "+" } else { "." }
+    })
+
+    name.pad_end(10) + marks.join("")
+  })
+}
+
+test "the map names the worker whose commits saved each row, and whom it got the bytes from" (
+  supply: Supply,
+  seed: u64,
+  mishaps: List<Mishap>,
+  ending: Ending?,
+) {
+  bytes = supply.to_bytes()
+  var plan = model.plan_of(seed, mishaps), witness = Witness()
+  if ending is some(how) { plan = model.cut_short(plan, supply, how) }
+  run = simulation.run_watched(bytes, plan, edit witness)
+  outcome = run.cluster.conclude(changes.Catalog())
+  summary = summarize(run, outcome)
+  sections = summary.split_text("\n\n").list()
+
+  // Only a deadline can leave saved lines off the map.
+  savings = witness.heard_savings()
+  expect ending == :deadline or savings.size == witness.savings.size
+
+  expect sections.size == if bytes.is_empty() { 1 } else { 3 }
+  if sections is [picture, listed, _] {
+    garbled_count = outcome.lines.count(line => line.entry is :garbled(_))
+    expect picture.lines()[garbled_count..].join("\n")
+      == expected_picture(savings, plan.total_workers(), bytes.size).join("\n")
+    expect printed_rows(listed) == expected_rows(witness, bytes)
+  }
+
+  totals = sections[sections.size - 1].replace(",", "").words().filter_map(word => word.to_int())
+  expect totals[..3]
+    == [savings.sum(it => it.to - it.from), bytes.size, savings.sum(it => it.line_count)]
+}
