@@ -105,3 +105,56 @@ test "an import that's stopped, or has no workers left, keeps its lines and remo
   expect outcome.lines == feed.read_all(lopsided())[..line_count]
   expect outcome.changes.removed.is_empty() and outcome.changes.doubt == :unread_bytes
 }
+
+// The tests above would still pass if the faults never happened. These check that they do.
+test "the network loses, repeats and delays as many messages as the plan says" {
+  var simulation = prepare([], Plan { loss: 30, repeats: 20, max_delay: 1s })
+  for id in 0..10_000 {
+    simulation.cluster.beat(0)
+    simulation.dispatch(id)
+  }
+
+  arrivals = simulation.events.unordered().filter_map(event => {
+    if event.action is :arrive(id, _) { some((id, event.at)) } else { none }
+  })
+
+  var delays = List<Duration>(), repeat_delays = List<Duration>()
+  for copies in arrivals.sorted().chunks_by(arrival => arrival.0) {
+    delays.push(copies[0].1)
+    if copies is [first, second] { repeat_delays.push(second.1 - first.1) }
+  }
+
+  // Each margin is about four standard deviations.
+  expect (simulation.lost_count - 3000).abs() < 180 and (repeat_delays.size - 1400).abs() < 140
+  expect delays.size + simulation.lost_count == 10_000
+  for waits in [delays.sorted(), repeat_delays.sorted()] {
+    expect waits[0] < 10ms and 990ms < waits[waits.size - 1] <= 1s
+    expect 450ms < waits[waits.size / 2] < 550ms
+  }
+}
+
+test "an isolated worker's messages are lost both ways, until the isolation ends" {
+  (now, is_lost) = each((999ms, false), (1s, true), (1999ms, true), (2s, false))
+  isolations = [Isolation { worker: 0, from: 1s, until: 2s }]
+  var simulation = prepare(lopsided(), Plan { isolations })
+  simulation.now = now
+
+  // Message 0 is the worker's report, and message 1 is the assignment that answers it.
+  simulation.cluster.beat(0)
+  simulation.cluster.deliver(0, now)
+  simulation.dispatch(0)
+  simulation.arrive(1)
+  expect simulation.cluster.network.in_flight.has(0) == not is_lost
+  expect (simulation.cluster.workers[0].job is none) == is_lost
+  expect simulation.lost_count == if is_lost { 2 } else { 0 }
+}
+
+test "a newcomer starts at its time, and no sooner" {
+  plan = Plan { workers: 1, max_delay: 0s, crashes: [Crash { worker: 0, at: 0s }], joins: [10s] }
+  expect run(listing("a").into_bytes(), plan).now == 10200ms
+}
+
+test "a line takes 1 ms, and 20 ms more for each photo" {
+  lines = feed.read_all(listing("a") + listing("b", 100, 3) + "\noops")
+  expect lines.map(import_time) == [1ms, 61ms, 1ms, 1ms]
+}
