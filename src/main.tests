@@ -112,3 +112,51 @@ test "an import that loses its only worker shows the gap, and removes nothing" w
     }
   })
 }
+
+test "each option changes the run as it says" with scenarios {
+  (option, plan) = each(
+    ("--workers 3", Plan { workers: 3 }),
+    ("--no-splits", Plan { min_tail: none }),
+    ("--min-tail 16", Plan { min_tail: 16 }),
+    ("--seed 2", Plan { seed: 2 }),
+    ("--delay 200ms", Plan { max_delay: 200ms }),
+    ("--loss 30", Plan { loss: 30 }),
+    ("--repeats 30", Plan { repeats: 30 }),
+    ("--crash 2@300ms", Plan { crashes: [Crash { worker: 1, at: 300ms }] }),
+    ("--isolate 2@0s..2s", Plan { isolations: [Isolation { worker: 1, from: 0s, until: 2s }] }),
+    ("--join 0s --join 1s", Plan { joins: [0s, 1s] }),
+    ("--deadline 500ms", Plan { deadline: 500ms }),
+  )
+
+  text = List.filled_by(40, n => listing("h{n}", 100, if n < 10 { 10 } else { 0 })).join("")
+  run = simulation.run(text.bytes, plan)
+  expected = report.summarize(run, run.cluster.conclude(changes.catalog_of(feed.read_all(text))))
+  with_feed(text, () => {
+    expect run_command("run feed feed {option}").stdout == expected
+    expect run_command("run feed feed").stdout != expected
+  })
+}
+
+test "a hotel's id can't forge output, whether it's added, changed or removed" with scenarios {
+  forged = `\nremove \"a\"\u001b`
+  with_feed(listing("new{forged}") + listing("dearer{forged}", 200), () => {
+    write_file("catalog", listing("dearer{forged}") + listing("gone{forged}"))
+    expect run_command("run catalog feed").stdout.cut_text("worker 1").0
+      == "add {listing("new{forged}")}change {listing("dearer{forged}", 200)}"
+        + "remove \"gone{forged}\"\n"
+  })
+}
+
+test "an empty feed has no map, and removes nothing" with scenarios {
+  with_feed("", () => {
+    expect run_command("run catalog feed") == CommandResult {
+      exit_code: 1,
+      stdout: """
+        0 of 0 bytes and 0 lines imported in 0s
+        0 splits, 0 rescues, 0 of 4 messages lost
+        0 added, 0 changed, removals withheld: the feed lists no hotels
+
+        """,
+    }
+  })
+}

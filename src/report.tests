@@ -84,3 +84,12 @@ test "the map names the worker whose commits saved each row, and whom it got the
   expect totals[..3]
     == [savings.sum(it => it.to - it.from), bytes.size, savings.sum(it => it.line_count)]
 }
+
+test "a garbled line's number counts the unread lines before it" {
+  text = "\n[]\n\n\n[]\n"
+  lines = feed.read_all(text)
+  expect describe_garbled(text, [lines[1], lines[4]]) == [
+    "line 2 wasn't understood: must be an object",
+    "line 5 wasn't understood: must be an object",
+  ]
+}
