@@ -16,6 +16,9 @@ pub type Entry = hotel(Frozen<Hotel>) | blank | garbled(reason: Text)
 
 // An unknown field makes a line garbled, since skipping it could hide a change to the hotel.
 pub fn parse(line: [u8]) -> Entry {
+  // Nothing but white space is passed over, so a hotel can't go missing without raising a doubt.
+  claim (result is :blank) == line.all(byte => byte.is_space())
+
   if line.trim().is_empty() { return :blank }
   hotel = json.decode_strict<Hotel>(line) catch e { return :garbled("{e}") }
   :hotel(Frozen.of(hotel))
