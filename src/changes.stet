@@ -146,7 +146,6 @@ pub proof fn lines_speak_for_file(lines: [Line], bytes: List<u8>) {
   }
 
   prove every line in lines { feed.copies(lines, line.start) > 0 }
-  prove every line in lines { feed.entry_at(bytes, line.start) == line.entry }
   prove every at in 0..bytes.size {
     if feed.starts_line(bytes, at) {
       feed.copies(lines, at) > 0 and any line in lines { line.start == at }

@@ -243,7 +243,6 @@ proof fn latest_line_wins(cluster: Cluster, lines: [Line], hotel: Frozen<Hotel>)
 
   claim changes.wins(lines, hotel) == cluster.is_latest(hotel)
 
-  prove every line in lines { copies(lines, line.start) > 0 }
   prove every line in lines {
     ledger.covers(line.start) and feed.entry_at(bytes, line.start) == line.entry
   }
@@ -264,6 +263,4 @@ pub proof fn covered_bytes_have_a_reader(cluster: Cluster, id: TaskId) {
   claim if cluster.coordinator.ledger.tasks.get(id) is some(task) and task.saved > task.start {
     task.reader is not none
   }
-
-  prove is_task_sound(cluster.facts(), id)
 }

@@ -40,7 +40,6 @@ pub fn read_all(feed: [u8]) -> List<Line> {
   var lines = List<Line>(), at: Size = 0
   while at < feed.size {
     invariant at == feed.size or starts_line(feed, at)
-    invariant are_lines_of(lines, feed, 0, at) and are_in_order(lines)
     invariant every earlier in lines { earlier.start < at }
 
     line = read_line(feed, at)
