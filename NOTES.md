@@ -14,9 +14,12 @@
 2. A worker never gives away a line that it has already committed.
 3. No hotel is removed as absent until every byte is covered and every line understood.
 4. A hotel that the feed lists is never removed.
-5. The map is true: each byte is in one range, and shows as read only if its lines were saved.
+5. The map is true: each byte is in one range, and shows as read only if its lines were saved, by
+   the worker that it names.
 6. While one worker lives and some messages get through, the import finishes, with the same
    additions, changes and removals as one reader would find alone.
+7. The additions and changes are just those of each id's last covered line.
+8. An import exits with 0 only if removals weren't withheld, and a reason for withholding is true.
 
 ## Other rules
 - Only workers crash. The coordinator and the store don't, and the feed doesn't change meanwhile.
@@ -26,6 +29,8 @@
   negative price isn't, and is named in the output. Ids are compared byte for byte.
 - Additions and changes are printed even when removals are withheld. If bytes are unread, they come
   from the covered lines alone, so an id's later line may not have been seen.
+- Only one reason is given for withholding removals: unread bytes first, then garbled lines, then a
+  feed with no hotels.
 - A line takes 1 ms to import, and 20 ms more for each photo.
 - Workers report and commit every 100 ms, and pause at 1,000 unconfirmed lines.
 - A worker that's silent for over 1 s loses its range. Each time, it gets twice as long in future.

@@ -62,17 +62,37 @@ src/cluster.stet wires them to the network, and src/simulation.stet adds time an
 These hold for any feed and any number of workers, whichever of them crash or stall, and however
 messages are lost, repeated, delayed or reordered. src/safety.stet has the argument.
 
-- Each line that starts in the covered bytes is imported once and whole, and no other line is.
+- Each line that starts in the covered bytes is imported once and whole, and no other line is. The
+  imported lines are in the file's order.
 - A worker never gives away a line that it has committed, sent or begun.
-- Each byte is in exactly one range of the ledger, and counts as covered only if the store has the
-  line that starts there, if there is one.
-- No hotel is removed until every byte is covered and every line of the file is understood.
-- A hotel that any line of the file lists is never removed.
+- Each byte is in exactly one range of the map, and counts as covered only if the store has the line
+  that starts there, if there is one. A covered range has one reader, who never changes, and no
+  other worker commits lines for it.
+- The last covered line with an id is an addition if the catalog lacks that id, and a change if it
+  differs from the catalog's hotel in any field. Nothing else is either, and no id comes twice.
+- No hotel is removed until every byte is covered and every line of the file is understood. Then
+  each absent hotel is removed, once, unless the feed lists no hotels at all.
+- A hotel that any line of the file lists is never removed. Only white space counts as a blank line.
+- If removals are withheld, the reason is true. An import exits with 0 just if every byte was
+  covered, every line understood and some hotel listed, and otherwise with 1, or with 2 if it failed.
+- The catalog has just the ids that its file lists, and one with a garbled line is never accepted.
+
+The proofs are about the results before they're printed, and about calls that return. They don't
+rule out a panic, or running out of memory. They take the JSON reader's word for what a line says.
 
 ## What's only tested
-- That an import finishes while one worker lives, that it then removes the absent hotels, and that
-  splitting makes it faster.
+- That an import finishes while one worker lives, and that splitting makes it faster.
 - Reading a line's JSON, and so which lines count as understood.
-- The additions and changes. Generated runs with faults are compared with a plain model, and an
-  import of a million hotels with awk.
-- The simulator, the command line, and printing the results and the map.
+- Whole imports. Generated runs with faults are compared with a plain model (src/model.tests),
+  including runs that hit a deadline or lose every worker. An import of a million hotels is compared
+  with awk.
+- The printed map. In generated runs with faults, its picture, its rows' readers, line counts and
+  sources, and its totals are compared with what a witness of the messages and the store saw
+  (src/report.tests). That also checks that only a deadline leaves saved lines off the map.
+- That the simulator's faults happen as asked, and that each option reaches it.
+- The rest of the command: that it compares the feed with the catalog that it read, and prints the
+  results.
+
+## What's checked as it runs
+Options are checked against their limits. An index, a sum or a `require` that the compiler hasn't
+proved safe is checked each time, and a failure there stops the program with exit code 101.
