@@ -74,7 +74,7 @@ messages are lost, repeated, delayed or reordered. src/safety.stet has the argum
   each absent hotel is removed, once, unless the feed lists no hotels at all.
 - A hotel that any line of the file lists is never removed. Only white space counts as a blank line.
 - If removals are withheld, the reason is true. An import exits with 0 just if every byte was
-  covered, every line understood and some hotel listed, and otherwise with 1, or with 2 if it failed.
+  covered, every line understood and some hotel listed. Otherwise it's 1, or 2 if it failed.
 - The catalog has just the ids that its file lists, and one with a garbled line is never accepted.
 
 The proofs are about the results before they're printed, and about calls that return. They don't
