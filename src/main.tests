@@ -160,3 +160,12 @@ test "an empty feed has no map, and removes nothing" with scenarios {
     }
   })
 }
+
+test "a Unicode line break or a C1 control in a hotel can't forge output" with scenarios {
+  forged = `\u20280 added, 0 changed, 0 removed\u0085\u009b2J`
+  with_feed(listing("new{forged}"), () => {
+    write_file("catalog", listing("gone{forged}"))
+    expect run_command("run catalog feed").stdout.cut_text("worker 1").0
+      == "add {listing("new{forged}")}remove \"gone{forged}\"\n"
+  })
+}
