@@ -1,4 +1,5 @@
 // Compares the printed map of a run with what a witness saw happen in it.
+import ./hotel { Hotel }
 import ./model { Ending, Mishap, Supply }
 import ./witness { Saving, Witness }
 
@@ -92,4 +93,30 @@ test "a garbled line's number counts the unread lines before it" {
     "line 2 wasn't understood: must be an object",
     "line 5 wasn't understood: must be an object",
   ]
+}
+
+// Unicode's controls, line breaks and direction marks.
+fn can_forge(char: Char) -> Bool {
+  Int(char) is 0..=0x1f | 0x7f..=0x9f | 0x61c | 0x200e | 0x200f | 0x2028..=0x202e | 0x2066..=0x2069
+}
+
+test "whatever characters a hotel has, its line is safe to print and reads back the same" {
+  plane = each(0..17)
+  var text = ""
+  for code in plane * 0x10000..(plane + 1) * 0x10000 {
+    if Char.of(u32(code)) is some(char) { text.push_char(char) }
+  }
+
+  odd = Hotel { id: text, name: text, city: text, price_cents: 1, photos: [text] }
+  hotels: List<Frozen<Hotel>> = [Frozen.of(odd)]
+  var output = ""
+  list_changes(Changes { added: hotels, changed: hotels, removed: [text], doubt: none }, piece => {
+    output.add(piece.utf8_lossy())
+  })
+
+  [added, changed, removed, ""] = output.split('\n').list() else panic("expected three lines")
+  for line in [added, changed, removed] { expect line.char_list().count(can_forge) == 0 }
+  expect json.decode_strict<Hotel>(added.trim_prefix("add ")) == odd
+  expect json.decode_strict<Hotel>(changed.trim_prefix("change ")) == odd
+  expect json.unquote(removed.trim_prefix("remove ")) == text
 }
