@@ -29,6 +29,7 @@
   negative price isn't, and is named in the output. Ids are compared byte for byte.
 - Additions and changes are printed even when removals are withheld. If bytes are unread, they come
   from the covered lines alone, so an id's later line may not have been seen.
+- Controls, Unicode line breaks and direction marks in a hotel are printed as JSON escapes.
 - Only one reason is given for withholding removals: unread bytes first, then garbled lines, then a
   feed with no hotels.
 - A line takes 1 ms to import, and 20 ms more for each photo.

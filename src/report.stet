@@ -1,6 +1,6 @@
-// Words the outcome of an import. Text from a feed is printed as JSON, so it can't forge a line.
+// Words the outcome of an import. Text from a feed is escaped, so it can't forge a line.
 import io
-import json
+import json { Json }
 import ./byte_map
 import ./changes { Changes }
 import ./cluster { Outcome }
@@ -18,9 +18,23 @@ pub fn summarize(run: Simulation, outcome: Outcome) -> Text {
 }
 
 pub fn list_changes(changes: Changes, add: fn([u8]) fails io.Error) {
-  for hotel in changes.added { add("add {json.encode(hotel)}\n") }
-  for hotel in changes.changed { add("change {json.encode(hotel)}\n") }
-  for id in changes.removed { add("remove {json.quote(id)}\n") }
+  for hotel in changes.added { add("add {printable_json(hotel)}\n") }
+  for hotel in changes.changed { add("change {printable_json(hotel)}\n") }
+  for id in changes.removed { add("remove {printable_json(id)}\n") }
+}
+
+// Plain JSON leaves in characters that end a line for some readers, or that command a terminal.
+fn printable_json<T: Json>(value: T) -> Text {
+  var printable = ""
+  for char in json.encode(value).chars {
+    if char.is_unsafe_to_print() {
+      for unit in "{char}".to_utf16() { printable.add("\\u{unit.hex(4)}") }
+    } else {
+      printable.push_char(char)
+    }
+  }
+
+  printable
 }
 
 // Describes each line that wasn't understood. `lines` are in order, but some may be missing.
