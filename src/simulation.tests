@@ -158,3 +158,11 @@ test "a line takes 1 ms, and 20 ms more for each photo" {
   lines = feed.read_all(listing("a") + listing("b", 100, 3) + "\noops")
   expect lines.map(import_time) == [1ms, 61ms, 1ms, 1ms]
 }
+
+test "a repeated message to a crashed worker is lost once" {
+  crashes = [Crash { worker: 0, at: 1us }]
+  simulation = run(lopsided(), Plan { workers: 1, repeats: 100, crashes, deadline: 1s })
+
+  // Its one report arrives twice, and is answered each time.
+  expect (simulation.lost_count, simulation.cluster.network.sent_count) == (2, 3)
+}
