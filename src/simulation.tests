@@ -1,6 +1,7 @@
 import ./changes { Catalog }
 import ./feed
 import ./fixtures { listing }
+import ./model { Ending, Mishap, Supply }
 import ./witness { Witness }
 
 // A step forgets a lost answer at once, so this asks a copy of the cluster beforehand.
@@ -165,4 +166,33 @@ test "a repeated message to a crashed worker is lost once" {
 
   // Its one report arrives twice, and is answered each time.
   expect (simulation.lost_count, simulation.cluster.network.sent_count) == (2, 3)
+}
+
+fn Plan.can_reach(self, node: Node, at: Duration) -> Bool {
+  :worker(worker) = node else return true
+  @crashes.all(it => it.worker != worker or at < it.at)
+    and @isolations.all(it => it.worker != worker or at < it.from or it.until <= at)
+}
+
+test "a message counts as lost just if no copy has arrived, and none is on its way" (
+  supply: Supply,
+  seed: u64,
+  mishaps: List<Mishap>,
+  ending: Ending?,
+) {
+  var plan = model.plan_of(seed, mishaps)
+  if ending is some(how) { plan = model.cut_short(plan, supply, how) }
+  var simulation = prepare(supply.to_bytes(), plan), not_lost = Set<MessageId>()
+  loop {
+    event = simulation.events.peek() else panic("there's always a tick to come")
+    if event.action is :arrive(id, _) {
+      (_, recipient) = simulation.cluster.network.in_flight[id].route()
+      if plan.can_reach(recipient, event.at) { not_lost.add(id) }
+    }
+
+    if not simulation.step() { break }
+  }
+
+  not_lost.extend(simulation.cluster.network.in_flight.keys())
+  expect simulation.lost_count == simulation.cluster.network.sent_count - not_lost.size
 }
