@@ -58,6 +58,7 @@ pub type Simulation {
   events: Heap<Event> = Heap(),
   event_count: Int = 0,
   dispatched_count: Size = 0,
+  received: Set<MessageId> = Set(),  // Those in flight of which a copy has been delivered.
 }
 
 // Photos are what make some stretches of a feed slow.
@@ -112,7 +113,7 @@ fn Simulation.step(edit self) -> Bool {
     }
     :arrive(id, is_last_copy) => {
       @arrive(id)
-      if is_last_copy { @cluster.forget(id) }
+      if is_last_copy { @retire(id) }
     }
   }
 
@@ -148,10 +149,7 @@ fn Simulation.read(edit self, worker: WorkerId) {
 // Decides the fate of a message that has just been sent.
 fn Simulation.dispatch(edit self, id: MessageId) {
   (sender, _) = @cluster.network.in_flight[id].route()
-  if @is_cut_off(sender) or @rng.below(100) < @plan.loss {
-    @lost_count += 1
-    return @cluster.forget(id)
-  }
+  if @is_cut_off(sender) or @rng.below(100) < @plan.loss { return @retire(id) }
 
   var wait = @draw_delay()
   if @rng.below(100) < @plan.repeats {
@@ -166,13 +164,17 @@ fn Simulation.draw_delay(edit self) -> Duration { 1us * @rng.between(0, @plan.ma
 
 fn Simulation.arrive(edit self, id: MessageId) {
   (_, recipient) = @cluster.network.in_flight[id].route()
-  if @is_cut_off(recipient) {
-    @lost_count += 1
-    return
-  }
+  if @is_cut_off(recipient) { return }
 
+  @received.add(id)
   @cluster.deliver(id, @now)
 
   // The message may have given a waiting worker something to read.
   if recipient is :worker(worker) and not @is_reading[worker] { @read(worker) }
+}
+
+// No more copies of this message will come. It's lost if none was delivered.
+fn Simulation.retire(edit self, id: MessageId) {
+  if not @received.swap_remove(id) { @lost_count += 1 }
+  @cluster.forget(id)
 }

@@ -145,6 +145,7 @@ test "an isolated worker's messages are lost both ways, until the isolation ends
   simulation.cluster.deliver(0, now)
   simulation.dispatch(0)
   simulation.arrive(1)
+  simulation.retire(1)
   expect simulation.cluster.network.in_flight.has(0) == not is_lost
   expect (simulation.cluster.workers[0].job is none) == is_lost
   expect simulation.lost_count == if is_lost { 2 } else { 0 }
