@@ -197,3 +197,9 @@ test "a message counts as lost just if no copy has arrived, and none is on its w
   not_lost.extend(simulation.cluster.network.in_flight.keys())
   expect simulation.lost_count == simulation.cluster.network.sent_count - not_lost.size
 }
+
+test "requests for a tail that overtake each other leave no sliver" {
+  plan = Plan { min_tail: 400, max_delay: 1s, seed: u64(each(1..=10)) }
+  tasks = run(lopsided(), plan).cluster.coordinator.ledger.tasks
+  expect tasks.filter(task => task.origin is :tail(_) and task.end - task.start < 400) == []
+}
