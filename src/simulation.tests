@@ -203,3 +203,20 @@ test "requests for a tail that overtake each other leave no sliver" {
   tasks = run(lopsided(), plan).cluster.coordinator.ledger.tasks
   expect tasks.filter(task => task.origin is :tail(_) and task.end - task.start < 400) == []
 }
+
+test "whatever the network does, each tail is at least the minimum when it's given away" (
+  seed: u64,
+  mishaps: List<Mishap>,
+  min_tail_choice: u8,
+  delay_choice: u8,
+) {
+  min_tail = 1 + 2 * Int(min_tail_choice)
+  plan = Plan { ..model.plan_of(seed, mishaps), min_tail, max_delay: 10ms * Int(delay_choice) }
+  var simulation = prepare(lopsided(), plan), seen: Size = 0
+  while simulation.step() {
+    for task in simulation.cluster.coordinator.ledger.tasks[seen..] {
+      if task.origin is :tail(_) { expect task.end - task.start >= min_tail }
+      seen += 1
+    }
+  }
+}
