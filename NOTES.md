@@ -36,7 +36,8 @@
 - Workers report and commit every 100 ms, and pause at 1,000 unconfirmed lines.
 - A worker that's silent for over 1 s loses its range. Each time, it gets twice as long in future.
 - The first shares are equal, and go to workers in the order that they're first heard from.
-- The worker with the most unread bytes is asked for half of them.
+- The worker with the most unread bytes is asked for half of them. It refuses a request that another
+  cut has overtaken, so no tail is below `--min-tail` when it's given away.
 - A repeated message counts once in the totals, and as lost only if neither copy was delivered.
 - At `--deadline`, lines that are saved but not yet reported count as unread.
 - So that a run ends in reasonable time, it starts with at most 1,000 workers, loses at most 90% of

@@ -93,8 +93,8 @@ pub fn Cluster.deliver(edit self, id: MessageId, now: Duration) {
       @workers[worker].accept(assignment)
       @promises = proof_only(with_promise(@promises, @workers[worker]))
     }
-    :split(worker, task, at) => {
-      @network.send(@workers[worker].split(task, at))
+    :split(worker, task, tail) => {
+      @network.send(@workers[worker].split(task, tail))
       @promises = proof_only(with_promise(@promises, @workers[worker]))
     }
     :committed(worker, task, saved) => {

@@ -3,7 +3,7 @@
 //
 // It only answers heartbeats and its own clock. Whatever it said that was lost, it says again.
 import ./ledger { Ledger, TaskId, WorkerId }
-import ./messages { Assignment, Message, Progress }
+import ./messages { Assignment, Message, Progress, Tail }
 
 pub const heartbeat = 100ms
 const first_patience = 1s
@@ -143,16 +143,18 @@ fn ask_for_tail(
   min_tail: MinTail,
   now: Duration,
 ) -> Message? {
-  claim result is none or result is some(:split(_, _, _))
+  claim if result is some(order) {
+    order is :split(_, _, tail) and tail.end - tail.start >= min_tail
+  }
 
   var request: Message? = none, longest = min_tail - 1
   for worker, peer in peers {
     id = open_task(ledger, peer) else continue
     end = ledger.tasks[id].end
-    tail = (end - peer.reached) / 2
-    if tail > longest and not peer.is_sealing and now >= peer.next_split_at {
-      longest = tail
-      request = :split(worker, id, end - tail)
+    half = (end - peer.reached) / 2
+    if half > longest and not peer.is_sealing and now >= peer.next_split_at {
+      longest = half
+      request = :split(worker, id, Tail { start: end - half, end })
     }
   }
 

@@ -19,8 +19,8 @@ test "an assignment is repeated until the worker reports on it" {
 test "an idle worker gets half of the longest unread stretch, once it has been given up" {
   var coordinator = busy()
   coordinator.note_progress(0, Progress { task: 0, saved: 100, reached: 300, end: 500 })
-  expect coordinator.direct(2, none, 100ms) == :split(1, 1, 750)
-  expect coordinator.direct(2, none, 200ms) == :split(0, 0, 400)
+  expect coordinator.direct(2, none, 100ms) == :split(1, 1, Tail { start: 750, end: 1000 })
+  expect coordinator.direct(2, none, 200ms) == :split(0, 0, Tail { start: 400, end: 500 })
   expect coordinator.direct(2, none, 250ms) is none
   coordinator.note_progress(1, Progress { task: 1, saved: 500, reached: 600, end: 750 })
   expect coordinator.direct(2, none, 300ms) == assigned(2, 2, 750, 1000)

@@ -5,7 +5,7 @@ import ./ledger { TaskId, WorkerId }
 pub type Message =
   | report(from: WorkerId, Progress?)                   // to the coordinator, as a heartbeat too
   | assign(to: WorkerId, Assignment)                    // from the coordinator
-  | split(to: WorkerId, task: TaskId, at: Size)         // from the coordinator: give up `at..`
+  | split(to: WorkerId, task: TaskId, Tail)             // from the coordinator: give this up
   | commit(from: WorkerId, Batch)                       // to the store
   | committed(to: WorkerId, task: TaskId, saved: Size)  // from the store
   | refused(to: WorkerId, task: TaskId)                 // from the store: the task is sealed
@@ -13,6 +13,9 @@ pub type Message =
   | sealed(task: TaskId, saved: Size)                   // from the store to the coordinator
 
 pub data Assignment { task: TaskId, start: Size, end: Size }
+
+// `end` is the task's end, as the coordinator last heard it.
+pub data Tail { start: Size, end: Size }
 
 // A report tells the whole state of a task, so there's no separate answer to a split that could be
 // lost: `end` is just lower from then on.

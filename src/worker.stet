@@ -2,7 +2,7 @@
 // when it's asked to. It keeps nothing through a crash.
 import ./feed { Line }
 import ./ledger { TaskId, WorkerId }
-import ./messages { Assignment, Batch, Message, Progress }
+import ./messages { Assignment, Batch, Message, Progress, Tail }
 
 // A worker pauses at this many, so that a silent store doesn't make its batches grow without end.
 const max_unsaved_lines = 1000
@@ -59,19 +59,27 @@ pub fn Worker.read_next(edit self, bytes: [u8]) -> Line? {
   line
 }
 
-// Gives up the bytes from `at` on, unless it has begun a line there. Either way, it reports.
-pub fn Worker.split(edit self, task: TaskId, at: Size) -> Message {
+// Gives up the tail, unless it has begun a line there, or has given part of it away already, which
+// may have left only a sliver. Either way, it reports.
+pub fn Worker.split(edit self, task: TaskId, tail: Tail) -> Message {
   // It keeps every line that it has committed, sent or begun.
   claim if old @job is some(was) {
     @job is some(job) and job == Job { ..was, end: job.end } and was.reached <= job.end <= was.end
   }
 
-  // It does give away a tail that it hasn't reached.
-  claim if old @job is some(was) and was.task == task and was.reached <= at < was.end {
-    @job is some(job) and job.end == at
+  // It does give away a tail that it has all of and hasn't reached, and it gives nothing else.
+  claim if old @job is some(was) {
+    is_free = was.task == task and was.reached <= tail.start < tail.end and tail.end == was.end
+    @job?.end == if is_free { tail.start } else { was.end }
   }
 
-  if edit @job is some(job) and job.task == task and job.reached <= at < job.end { job.end = at }
+  if edit @job is some(job)
+      and job.task == task
+      and job.end == tail.end
+      and job.reached <= tail.start < tail.end {
+    job.end = tail.start
+  }
+
   @report()
 }
 

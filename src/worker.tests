@@ -12,6 +12,8 @@ fn Worker.read_rest(edit self, bytes: [u8]) -> List<Line> {
   lines
 }
 
+fn tail(start: Size, end: Size) -> Tail { Tail { start, end } }
+
 fn progress(saved: Size, reached: Size, end: Size) -> Message {
   :report(1, Progress { task: 7, saved, reached, end })
 }
@@ -30,7 +32,7 @@ test "wherever two cuts fall, three readers get each line once between them" {
 
 test "a split inside an unread line leaves that line with the giver" {
   var worker = reader_of(0, 19)
-  expect worker.split(7, 7) == progress(0, 0, 7)
+  expect worker.split(7, tail(7, 19)) == progress(0, 0, 7)
   expect worker.read_rest(text) == feed.read_all(text)[..2]
 }
 
@@ -39,17 +41,18 @@ test "a line that's in hand or on its way to the store isn't given away" {
   _ = worker.read_next(text)
   _ = worker.read_next(text)
   expect worker.commit() is some(:commit(1, batch)) and batch.to == 5 and batch.lines.size == 1
-  expect worker.split(7, Size(each(0..10))) == progress(0, 10, 19)
-  expect worker.split(7, 10) == progress(0, 10, 10)
+  expect worker.split(7, tail(Size(each(0..10)), 19)) == progress(0, 10, 19)
+  expect worker.split(7, tail(10, 19)) == progress(0, 10, 10)
 }
 
 test "stale messages don't bring back a tail, or cut another task" {
   var worker = reader_of(0, 19)
-  _ = worker.split(7, 8)
+  _ = worker.split(7, tail(8, 19))
   worker.accept(Assignment { task: 7, start: 0, end: 19 })
   worker.abandon(6)
   expect worker.confirm(6, 5) is none
-  expect worker.split(7, 12) == progress(0, 0, 8) and worker.split(6, 2) == progress(0, 0, 8)
+  expect worker.split(7, tail(Size(each(7, 12)), 19)) == progress(0, 0, 8)
+  expect worker.split(6, tail(2, 8)) == progress(0, 0, 8)
 }
 
 test "lines are sent until they're confirmed" {
