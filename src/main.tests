@@ -169,3 +169,10 @@ test "a Unicode line break or a C1 control in a hotel can't forge output" with s
       == "add {listing("new{forged}")}remove \"gone{forged}\"\n"
   })
 }
+
+test "an unknown field is blamed on its own line" with scenarios {
+  with_feed(listing("a") + listing("b").replace("photos", "stars"), () => {
+    expect run_command("run catalog feed").stdout.lines()[0]
+      == "line 2 wasn't understood: the name at column 56 isn't allowed here"
+  })
+}
