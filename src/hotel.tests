@@ -31,3 +31,15 @@ test "a line is garbled unless all of it makes sense" {
   expect parse(line) is :garbled(_)
   expect parse(concat([inn[..20], [0xff], inn[20..]])) is :garbled(_)
 }
+
+// Only the caller knows where the line is in its file.
+test "however a line is damaged, the reason names no line and is safe to print" {
+  patch = each("", "x", "\"", "\r", "\u{2028}", `\u009b`, `"stars":3,`, `"id":"h2",`)
+  for at in 0..inn.size {
+    for rest in [inn[at..], inn[at + 1..]] {
+      :garbled(reason) = parse("{inn[..at]}{patch}{rest}\n") else continue
+      expect not reason.contains("line ")
+      expect not reason.char_list().any(char => char.is_unsafe_to_print())
+    }
+  }
+}
