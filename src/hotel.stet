@@ -20,6 +20,10 @@ pub fn parse(line: [u8]) -> Entry {
   claim (result is :blank) == line.all(byte => byte.is_space())
 
   if line.trim().is_empty() { return :blank }
-  hotel = json.decode_strict<Hotel>(line) catch e { return :garbled("{e}") }
+  hotel = json.decode_strict<Hotel>(line) catch e {
+    // To the JSON reader, every line of the file is line 1.
+    return :garbled("{e}".trim_prefix("line 1: "))
+  }
+
   :hotel(Frozen.of(hotel))
 }
