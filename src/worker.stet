@@ -1,5 +1,6 @@
 // The node that reads a byte range, commits its lines to the store, and gives away its unread tail
 // when it's asked to. It keeps nothing through a crash.
+import cost
 import ./feed { Line }
 import ./ledger { TaskId, WorkerId }
 import ./messages { Assignment, Batch, Message, Progress, Tail }
@@ -41,6 +42,9 @@ pub fn Worker.accept(edit self, assignment: Assignment) {
 // Finishes the line in hand, and takes up the next. Returns that line, or none if there's nothing
 // to read for now.
 pub fn Worker.read_next(edit self, bytes: [u8]) -> Line? {
+  // Unless it finds a line of its own, its work is limited by its range, and not by the feed's size.
+  claim if result is none and old @job is some(was) { cost.steps() <= was.end - was.reached + 10 }
+
   edit job = @job else return none
   job.imported = job.reached
   if job.reached == job.end or job.unsaved.size >= max_unsaved_lines { return none }
