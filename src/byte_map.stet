@@ -90,7 +90,7 @@ fn list(stretches: [Stretch], ledger: Ledger, bytes: [u8], lines: [Line]) -> Tex
     } else {
       line_count = lines.partition_point(line => line.start < stretch.end)
         - lines.partition_point(line => line.start < stretch.start)
-      is_mid_line = feed.next_line_start(bytes, stretch.start) != stretch.start
+      is_mid_line = feed.next_line_start(bytes, stretch.start, stretch.end) != stretch.start
       how = describe(stretch.origin, ledger) + if is_mid_line { ", cut mid-line" } else { "" }
       row.append([line_count.with_commas(), name_of(stretch.reader), how])
     }

@@ -9,15 +9,15 @@ pub spec fn starts_line(feed: [u8], at: Int) -> Bool {
   0 <= at < feed.size and (at == 0 or feed[at - 1] == '\n')
 }
 
-// Returns where the first line at or after `from` starts, or the feed's size if none does.
-pub fn next_line_start(feed: [u8], from: Size) -> Size {
-  require from <= feed.size
-  claim from <= result <= feed.size
-  claim result == feed.size or starts_line(feed, result)
+// Returns where the first line in `from..to` starts, or `to` if none does.
+pub fn next_line_start(feed: [u8], from: Size, to: Size) -> Size {
+  require from <= to <= feed.size
+  claim from <= result <= to
+  claim result == to or starts_line(feed, result)
   claim every at in from..result { not starts_line(feed, at) }
 
   if from == 0 { return 0 }
-  newline = feed[from - 1..].find('\n') else return feed.size
+  newline = feed[from - 1..to].find('\n') else return to
   from + newline
 }
 
@@ -30,7 +30,7 @@ pub fn read_line(feed: [u8], start: Size) -> Line {
   claim every at in start + 1..result.end { not starts_line(feed, at) }
   claim result.entry == hotel.parse(feed[start..result.end])
 
-  end = next_line_start(feed, start + 1)
+  end = next_line_start(feed, start + 1, feed.size)
   Line { start, end, entry: hotel.parse(feed[start..end]) }
 }
 

@@ -7,7 +7,9 @@ expect spans("\n") == [(0, 1)]
 expect spans("ab\n\ncd") == [(0, 3), (3, 4), (4, 6)]
 
 test "a range that begins inside a line skips the rest of it" {
-  expect List.filled_by(7, from => Int(next_line_start("ab\ncd\n", from))) == [0, 3, 3, 3, 6, 6, 6]
+  expect List.filled_by(7, from => Int(next_line_start("ab\ncd\n", from, 6)))
+    == [0, 3, 3, 3, 6, 6, 6]
+  expect next_line_start("abcd\nef", 1, 3) == 3
 }
 
 test "the lines are the parts between newlines" (is_newline: List<Bool>) {

@@ -42,15 +42,16 @@ pub fn Worker.accept(edit self, assignment: Assignment) {
 // Finishes the line in hand, and takes up the next. Returns that line, or none if there's nothing
 // to read for now.
 pub fn Worker.read_next(edit self, bytes: [u8]) -> Line? {
-  // Unless it finds a line of its own, its work is limited by its range, and not by the feed's size.
+  // Unless it finds a line of its own, its work is limited by its range, and not by the feed's
+  // size.
   claim if result is none and old @job is some(was) { cost.steps() <= was.end - was.reached + 10 }
 
   edit job = @job else return none
   job.imported = job.reached
   if job.reached == job.end or job.unsaved.size >= max_unsaved_lines { return none }
 
-  start = feed.next_line_start(bytes, job.reached)
-  if start >= job.end {
+  start = feed.next_line_start(bytes, job.reached, job.end)
+  if start == job.end {
     // The whole range lies inside a line that belongs to an earlier one.
     job.reached = job.end
     job.imported = job.end
