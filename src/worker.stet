@@ -25,7 +25,14 @@ pub type Worker {
   pub readonly job: Job? = none,
   pub readonly first_new_task: TaskId = 0,
 }
-  claim if @job is some(job) { is_in_order(job) }
+  claim if @job is some(job) { is_in_order(job) and job.task < @first_new_task }
+
+  // While it's on a task, it lets go of no byte that it has reached.
+  claim every method {
+    if old @job is some(was) and @job is some(job) and job.task == was.task {
+      was.reached <= job.reached
+    }
+  }
 
 pub fn Worker.new(id: WorkerId) -> Worker { Worker { id } }
 
@@ -42,6 +49,11 @@ pub fn Worker.accept(edit self, assignment: Assignment) {
 // Finishes the line in hand, and takes up the next. Returns that line, or none if there's nothing
 // to read for now.
 pub fn Worker.read_next(edit self, bytes: [u8]) -> Line? {
+  // A line counts as reached as soon as it's begun, so no split can take it.
+  claim if result is some(line) {
+    old @job is some(was) and @job is some(job) and was.reached <= line.start < job.reached
+  }
+
   // Unless it finds a line of its own, its work is limited by its range, and not by the feed's
   // size.
   claim if result is none and old @job is some(was) { cost.steps() <= was.end - was.reached + 10 }
