@@ -3,6 +3,7 @@ import cli
 import io
 import system
 import ./changes { Catalog }
+import ./cluster { Cluster }
 import ./coordinator { MinTail }
 import ./faults { Crash, Isolation, Offset }
 import ./feed
@@ -98,6 +99,21 @@ fn run_import(options: Import) -> u8 {
         == (run.cluster.is_covered() and feed.is_understood(bytes) and feed.has_hotels(bytes))
   }
 
+  // It's that run which is compared, and with the catalog that was named.
+  claim before Cluster.conclude(imported, known) {
+    last simulation.run returned run
+      and identical(imported, run.cluster)
+      and last read_catalog(options.catalog) returned catalog
+      and known == catalog
+  }
+
+  // What that finds is listed, once and as it is, unless the user asked for quiet.
+  claim before report.list_changes(listed, _) {
+    last Cluster.conclude returned outcome and listed == outcome.changes
+  }
+
+  claim if succeeds { report.list_changes.calls.size == Int(not options.quiet) }
+
   plan = options.plan()
   if not plan.is_valid() {
     fail cli.invalid("feedsplit", "--crash and --isolate need a worker that exists")
@@ -125,6 +141,7 @@ fn perform(command: Command) -> u8 {
 }
 
 fn main() -> u8 {
+  claim after cli.read<Command> returned :run(options) { run_import(options) called }
   claim every run_import returned code { result == code }
   claim if run_import failed { result == 2 }
 
