@@ -6,8 +6,15 @@
   removals are withheld.
 - **How would we know that a supplier's file was cut short?** A cut inside a line leaves a line
   that isn't understood, which withholds removals. A cut exactly between two lines looks like a
-  shorter feed. Catching that would take a count or a checksum from the supplier.
+  shorter feed: the sample feed's first line alone removes 1,979 of 1,980 hotels, and exits with 0.
+  Catching that would take a count or a checksum from the supplier, or a limit on removals.
 - **What if two lines have the same id?** The later one in the file wins, whoever read it first.
+  The alternative is to treat the repeat as not understood.
+- **Should additions and changes wait for the whole file too?** They don't, since the spec holds
+  back only removals. So if an id's later line is unread or garbled, its earlier line can print a
+  change that the whole file wouldn't.
+- **Does a line that leaves out `photos` mean that the hotel has none?** It's taken so, and prints a
+  change that drops the catalog's photos. The alternatives are to keep them, or require the field.
 
 ## Rules that must always hold
 1. Every line is imported once, and whole, even when a split falls inside it.
@@ -27,15 +34,15 @@
 - Messages carry everything but the final read of the store's lines, which takes no time.
 - A blank line is understood. A line with an unknown, missing or repeated field, an empty id or a
   negative price isn't, and is named in the output. Ids are compared byte for byte.
-- Additions and changes are printed even when removals are withheld. If bytes are unread, they come
-  from the covered lines alone, so an id's later line may not have been seen.
+- Only LF ends a line. A CR before it, or a byte-order mark before a hotel, is skipped.
 - Controls, Unicode line breaks and direction marks in a hotel are printed as JSON escapes.
 - Only one reason is given for withholding removals: unread bytes first, then garbled lines, then a
   feed with no hotels.
 - A line takes 1 ms to import, and 20 ms more for each photo.
 - Workers report and commit every 100 ms, and pause at 1,000 unconfirmed lines.
 - A worker that's silent for over 1 s loses its range. Each time, it gets twice as long in future.
-- The first shares are equal, and go to workers in the order that they're first heard from.
+- A first share is the feed's size over `--workers`, rounded up, so the last may be short and some
+  workers may get none. They go to workers in the order that they're first heard from.
 - The worker with the most unread bytes is asked for half of them. It refuses a request that another
   cut has overtaken, so no tail is below `--min-tail` when it's given away.
 - A repeated message counts once in the totals, and as lost only if neither copy was delivered.

@@ -42,8 +42,10 @@ The catalog and the feed both have one hotel on each line, whose `photos` may be
     {"id":"h1","name":"Old Lodge","city":"Oslo","price_cents":9900,"photos":["1.jpg"]}
 
 The exit code is 0 for a full import, 1 if removals were withheld, and 2 for a bad option, a file
-that can't be read or a garbled catalog. Both files are held in memory: two million hotels (180 MB
-in each file) take about 4 seconds and 1.3 GB.
+that can't be read, a garbled catalog or results that can't be written. It's 141 for a closed pipe.
+
+Both files are held in memory: two million hotels (180 MB in each file) take about 4 seconds
+and 1.3 GB. Idle workers take time too: with 1,000, about 2 seconds for each 100 simulated ones.
 
 ## How it works
 A line belongs to the byte range that holds its first byte, so a cut can fall anywhere.
@@ -64,7 +66,9 @@ messages are lost, repeated, delayed or reordered. src/safety.stet has the argum
 
 - Each line that starts in the covered bytes is imported once and whole, and no other line is. The
   imported lines are in the file's order.
-- A worker never gives away a line that it has committed, sent or begun.
+- A worker never gives away a line that it has committed, sent or begun. It gives just the tail that
+  it was asked for, or nothing.
+- A worker's search of a range in which no line starts takes work in proportion to that range.
 - Each byte is in exactly one range of the map, and counts as covered only if the store has the line
   that starts there, if there is one. A covered range has one reader, who never changes, and no
   other worker commits lines for it.
@@ -76,6 +80,8 @@ messages are lost, repeated, delayed or reordered. src/safety.stet has the argum
 - If removals are withheld, the reason is true. An import exits with 0 just if every byte was
   covered, every line understood and some hotel listed. Otherwise it's 1, or 2 if it failed.
 - The catalog has just the ids that its file lists, and one with a garbled line is never accepted.
+- The command compares the run with that catalog, and passes the results on to be listed, once and
+  unchanged, unless `--quiet` is given.
 
 The proofs are about the results before they're printed, and about calls that return. They don't
 rule out a panic, or running out of memory. They take the JSON reader's word for what a line says.
@@ -89,9 +95,11 @@ rule out a panic, or running out of memory. They take the JSON reader's word for
 - The printed map. In generated runs with faults, its picture, its rows' readers, line counts and
   sources, and its totals are compared with what a witness of the messages and the store saw
   (src/report.tests). That also checks that only a deadline leaves saved lines off the map.
-- That the simulator's faults happen as asked, and that each option reaches it.
-- The rest of the command: that it compares the feed with the catalog that it read, and prints the
-  results.
+- That the simulator's faults happen as asked, that it counts lost messages truly, and that each
+  option reaches it.
+- That no tail in a whole run is below `--min-tail` when it's given away.
+- That the command keeps the details of each catalog hotel as its file has them.
+- The printed lines: that they read back as the same hotels, and that no character can forge one.
 
 ## What's checked as it runs
 Options are checked against their limits. An index, a sum or a `require` that the compiler hasn't
