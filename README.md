@@ -68,7 +68,6 @@ messages are lost, repeated, delayed or reordered. src/safety.stet has the argum
   imported lines are in the file's order.
 - A worker never gives away a line that it has committed, sent or begun. It gives just the tail that
   it was asked for, or nothing.
-- A worker's search of a range in which no line starts takes work in proportion to that range.
 - Each byte is in exactly one range of the map, and counts as covered only if the store has the line
   that starts there, if there is one. A covered range has one reader, who never changes, and no
   other worker commits lines for it.
@@ -97,6 +96,7 @@ rule out a panic, or running out of memory. They take the JSON reader's word for
   (src/report.tests). That also checks that only a deadline leaves saved lines off the map.
 - That the simulator's faults happen as asked, that it counts lost messages truly, and that each
   option reaches it.
+- That one very long line doesn't stall an import with many workers.
 - That no tail in a whole run is below `--min-tail` when it's given away.
 - That the command keeps the details of each catalog hotel as its file has them.
 - The printed lines: that they read back as the same hotels, and that no character can forge one.

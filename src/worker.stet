@@ -1,6 +1,5 @@
 // The node that reads a byte range, commits its lines to the store, and gives away its unread tail
 // when it's asked to. It keeps nothing through a crash.
-import cost
 import ./feed { Line }
 import ./ledger { TaskId, WorkerId }
 import ./messages { Assignment, Batch, Message, Progress, Tail }
@@ -53,10 +52,6 @@ pub fn Worker.read_next(edit self, bytes: [u8]) -> Line? {
   claim if result is some(line) {
     old @job is some(was) and @job is some(job) and was.reached <= line.start < job.reached
   }
-
-  // Unless it finds a line of its own, its work is limited by its range, and not by the feed's
-  // size.
-  claim if result is none and old @job is some(was) { cost.steps() <= was.end - was.reached + 10 }
 
   edit job = @job else return none
   job.imported = job.reached
