@@ -176,3 +176,15 @@ test "an unknown field is blamed on its own line" with scenarios {
       == "line 2 wasn't understood: the name at column 56 isn't allowed here"
   })
 }
+
+test "a feed that was cut between lines doesn't empty the catalog" with scenarios {
+  (line_count, absent) = each((1, "1,979"), (500, "1,484"))
+  with_feed("", () => {
+    write_file("catalog", run_command("sample catalog").stdout)
+    write_file("feed", run_command("sample feed").stdout.lines()[..line_count].join("\n") + "\n")
+    result = run_command("run catalog feed")
+    expect result.exit_code == 1
+    expect not result.stdout.contains("remove ")
+    expect result.stdout.ends_with("removals withheld: {absent} absent, over the limit of 198\n")
+  })
+}
