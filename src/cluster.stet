@@ -204,6 +204,9 @@ pub fn Cluster.conclude(self, catalog: Catalog) -> Outcome {
     }
   }
 
+  // Whatever the file says, at most a tenth of the catalog is removed, or 10 hotels if that's more.
+  claim result.changes.removed.size <= 10 or 10 * result.changes.removed.size <= catalog.size
+
   // A doubt is true of the file and of what was covered, and there's one whenever there should be.
   claim match result.changes.doubt {
     some(:unread_bytes) => not @is_covered()
