@@ -4,10 +4,6 @@
 - **May a feed with no hotels empty the catalog?** All of its bytes are covered and all of its
   lines understood, so the spec would allow it. It's far likelier to be a failed download, so
   removals are withheld.
-- **How would we know that a supplier's file was cut short?** A cut inside a line leaves a line
-  that isn't understood, which withholds removals. A cut exactly between two lines looks like a
-  shorter feed: the sample feed's first line alone removes 1,979 of 1,980 hotels, and exits with 0.
-  Catching that would take a count or a checksum from the supplier, or a limit on removals.
 - **What if two lines have the same id?** The later one in the file wins, whoever read it first.
   The alternative is to treat the repeat as not understood.
 - **Should additions and changes wait for the whole file too?** They don't, since the spec holds
@@ -26,7 +22,11 @@
 6. While one worker lives and some messages get through, the import finishes, with the same
    additions, changes and removals as one reader would find alone.
 7. The additions and changes are just those of each id's last covered line.
-8. An import exits with 0 only if removals weren't withheld, and a reason for withholding is true.
+8. An import exits with 0 only if removals weren't withheld. A reason for withholding is true, and
+   so are its numbers.
+9. An import never removes more hotels than the limit, and removes all of the absent ones or none.
+10. When every byte is covered, every line understood, some hotel listed and the limit not passed,
+    every absent hotel is removed, and the exit code is 0.
 
 ## Other rules
 - Only workers crash. The coordinator and the store don't, and the feed doesn't change meanwhile.
@@ -37,7 +37,7 @@
 - Only LF ends a line. A CR before it, or a byte-order mark before a hotel, is skipped.
 - Controls, Unicode line breaks and direction marks in a hotel are printed as JSON escapes.
 - Only one reason is given for withholding removals: unread bytes first, then garbled lines, then a
-  feed with no hotels.
+  feed with no hotels, then more absent hotels than the limit.
 - A line takes 1 ms to import, and 20 ms more for each photo.
 - Workers report and commit every 100 ms, and pause at 1,000 unconfirmed lines.
 - A worker that's silent for over 1 s loses its range. Each time, it gets twice as long in future.

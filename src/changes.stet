@@ -5,11 +5,11 @@ import ./hotel { Hotel }
 pub type Catalog = Map<Text, Frozen<Hotel>>
 
 // Why a hotel's absence from the imported lines proves nothing.
-pub table Doubt | reason: Str {
-  unread_bytes  | "some bytes weren't read"
-  garbled_lines | "some lines weren't understood"
-  no_hotels     | "the feed lists no hotels"
-}
+pub type Doubt =
+  | unread_bytes
+  | garbled_lines
+  | no_hotels
+  | over_limit(absent_count: Size, limit: Size)  // The feed may have been cut between lines.
 
 pub data Changes {
   added: List<Frozen<Hotel>>,
@@ -37,6 +37,10 @@ pub spec fn has_distinct_ids(hotels: [Frozen<Hotel>]) -> Bool {
   }
 }
 
+pub spec fn count_absent(catalog: Catalog, lines: [Line]) -> Int {
+  catalog.keys().count(id => not any line in lines { lists(line, id) })
+}
+
 pub fn catalog_of(lines: [Line]) -> Catalog {
   claim every id: Text {
     result.has(id) == any line in lines { lists(line, id) }
@@ -52,6 +56,16 @@ pub fn catalog_of(lines: [Line]) -> Catalog {
   }
 
   catalog
+}
+
+// The most hotels that one import may remove.
+pub fn removal_limit(catalog: Catalog) -> Size {
+  // It allows any count up to 10 or up to a tenth of the catalog, and no other.
+  claim every count: Size {
+    (count <= result) == (count <= 10 or 10 * count <= catalog.size)
+  }
+
+  max(catalog.size / 10, 10)
 }
 
 fn find_doubt(lines: [Line], is_covered: Bool) -> Doubt? {
@@ -88,10 +102,18 @@ pub fn compare(catalog: Catalog, lines: [Line], is_covered: Bool) -> Changes {
     catalog.has(id) and every line in lines { not lists(line, id) }
   }
 
-  // Once all is covered and understood, each absent hotel does go, unless the feed lists none.
+  // All of the absent hotels go or none do, and never more than the limit.
+  spec absent_count = count_absent(catalog, lines)
+  spec allowed = removal_limit(catalog)
+  claim result.removed.is_empty() or result.removed.size == absent_count
+  claim result.removed.size <= allowed
+
+  // Once all is covered and understood, each absent hotel does go, unless the feed lists none or
+  // they're over the limit.
   claim if is_covered
       and lines.all(line => line.entry is not :garbled(_))
-      and lines.any(line => line.entry is :hotel(_)) {
+      and lines.any(line => line.entry is :hotel(_))
+      and absent_count <= allowed {
     every id, _ in catalog {
       result.removed.has(id) or any line in lines { lists(line, id) }
     }
@@ -105,7 +127,13 @@ pub fn compare(catalog: Catalog, lines: [Line], is_covered: Bool) -> Changes {
     some(:unread_bytes) => not is_covered
     some(:garbled_lines) => is_covered and not is_understood
     some(:no_hotels) => is_covered and is_understood and not has_hotels
-    none => is_covered and is_understood and has_hotels
+    some(:over_limit(count, limit)) => is_covered
+      and is_understood
+      and has_hotels
+      and count == absent_count
+      and limit == allowed
+      and count > limit
+    none => is_covered and is_understood and has_hotels and absent_count <= allowed
   }
 
   listed = catalog_of(lines)
@@ -124,13 +152,19 @@ pub fn compare(catalog: Catalog, lines: [Line], is_covered: Bool) -> Changes {
     }
   }
 
-  doubt = find_doubt(lines, is_covered)
+  var doubt = find_doubt(lines, is_covered)
   if doubt is none {
     for id, _ in catalog {
       invariant every gone in removed { removed.count_of(gone) == 1 and not _rest.has(gone) }
 
       if not listed.has(id) { removed.push(id) }
     }
+  }
+
+  limit = removal_limit(catalog)
+  if removed.size > limit {
+    doubt = :over_limit(removed.size, limit)
+    removed.clear()
   }
 
   Changes { added, changed, removed, doubt }

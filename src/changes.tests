@@ -50,3 +50,18 @@ test "ids are compared byte for byte" {
   changes = compare_with(listing("a") + listing("b") + listing(id))
   expect ids(changes.added) == id and changes.removed == ["c"]
 }
+
+fn numbered(count: Size) -> List<Line> {
+  feed.read_all(List.filled_by(count, n => listing("h{n}")).join(""))
+}
+
+test "as many as a tenth of the catalog may go, or 10, but one more withholds them all" {
+  (size, limit) = each((12, 10), (99, 10), (109, 10), (110, 11), (119, 11), (120, 12))
+  catalog = catalog_of(numbered(size) + numbered(size))  // A repeated id counts once.
+
+  within = compare(catalog, numbered(size - limit), is_covered: true)
+  expect within.removed.size == limit and within.doubt is none
+
+  over = compare(catalog, numbered(size - limit - 1), is_covered: true)
+  expect over.removed.is_empty() and over.doubt == :over_limit(limit + 1, limit)
+}

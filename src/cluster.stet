@@ -162,6 +162,11 @@ pub spec fn Cluster.is_latest(self, hotel: Frozen<Hotel>) -> Bool {
   any at in 0..@bytes.size { @is_latest_at(at, hotel) }
 }
 
+// How many of the catalog's hotels are on no line of the file.
+pub spec fn Cluster.count_absent(self, catalog: Catalog) -> Int {
+  catalog.keys().count(id => not feed.lists(@bytes, id))
+}
+
 // Says how the catalog should change, if the import stops here.
 pub fn Cluster.conclude(self, catalog: Catalog) -> Outcome {
   // Each line is imported once if its first byte is covered, and otherwise not at all.
@@ -208,11 +213,15 @@ pub fn Cluster.conclude(self, catalog: Catalog) -> Outcome {
   claim result.changes.removed.size <= 10 or 10 * result.changes.removed.size <= catalog.size
 
   // A doubt is true of the file and of what was covered, and there's one whenever there should be.
+  spec is_whole = @is_covered() and feed.is_understood(@bytes) and feed.has_hotels(@bytes)
+  spec allowed = changes.removal_limit(catalog)
   claim match result.changes.doubt {
     some(:unread_bytes) => not @is_covered()
     some(:garbled_lines) => @is_covered() and not feed.is_understood(@bytes)
     some(:no_hotels) => @is_covered() and feed.is_understood(@bytes) and not feed.has_hotels(@bytes)
-    none => @is_covered() and feed.is_understood(@bytes) and feed.has_hotels(@bytes)
+    some(:over_limit(count, limit)) =>
+      is_whole and count == @count_absent(catalog) and limit == allowed and count > limit
+    none => is_whole and @count_absent(catalog) <= allowed
   }
 
   // With no doubt, each hotel that the file leaves out is removed, once. No other ever is.

@@ -89,14 +89,19 @@ fn read_catalog(file: cli.File) -> Catalog {
 fn run_import(options: Import) -> u8 {
   claim if succeeds { result <= 1 }
 
-  // The code is 0 just if all of the feed's file was covered and understood, and lists a hotel.
+  // The code is 0 just if all of the feed's file was covered and understood, lists a hotel, and
+  // leaves out no more of the catalog's than the limit.
   claim if succeeds {
     last io.read(path, _) returned bytes
       and path == options.feed.path()
       and last simulation.run returned run
       and run.cluster.bytes == bytes
+      and last read_catalog(options.catalog) returned catalog
       and (result == 0)
-        == (run.cluster.is_covered() and feed.is_understood(bytes) and feed.has_hotels(bytes))
+        == (run.cluster.is_covered()
+          and feed.is_understood(bytes)
+          and feed.has_hotels(bytes)
+          and run.cluster.count_absent(catalog) <= changes.removal_limit(catalog))
   }
 
   // It's that run which is compared, and with the catalog that was named.

@@ -2,7 +2,7 @@
 import io
 import json { Json }
 import ./byte_map
-import ./changes { Changes }
+import ./changes { Changes, Doubt }
 import ./cluster { Outcome }
 import ./feed { Line }
 import ./simulation { Simulation }
@@ -67,8 +67,18 @@ fn count_work(run: Simulation, line_count: Int) -> Text {
 fn count_changes(changes: Changes) -> Text {
   removals = match changes.doubt {
     none => "{changes.removed.size.with_commas()} removed"
-    some(doubt) => "removals withheld: {doubt.reason}"
+    some(doubt) => "removals withheld: {describe_doubt(doubt)}"
   }
 
   "{changes.added.size.with_commas()} added, {changes.changed.size.with_commas()} changed, {removals}\n"
+}
+
+fn describe_doubt(doubt: Doubt) -> Text {
+  match doubt {
+    :unread_bytes => "some bytes weren't read"
+    :garbled_lines => "some lines weren't understood"
+    :no_hotels => "the feed lists no hotels"
+    :over_limit(absent_count, limit) =>
+      "{absent_count.with_commas()} absent, over the limit of {limit.with_commas()}"
+  }
 }
