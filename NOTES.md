@@ -38,6 +38,7 @@
 - Controls, Unicode line breaks and direction marks in a hotel are printed as JSON escapes.
 - Only one reason is given for withholding removals: unread bytes first, then garbled lines, then a
   feed with no hotels, then more absent hotels than the limit.
+- `--max-removals` is written in digits alone, with no sign or commas, and may be of any size.
 - A line takes 1 ms to import, and 20 ms more for each photo.
 - Workers report and commit every 100 ms, and pause at 1,000 unconfirmed lines.
 - A worker that's silent for over 1 s loses its range. Each time, it gets twice as long in future.

@@ -58,14 +58,19 @@ pub fn catalog_of(lines: [Line]) -> Catalog {
   catalog
 }
 
-// The most hotels that one import may remove.
-pub fn removal_limit(catalog: Catalog) -> Size {
-  // It allows any count up to 10 or up to a tenth of the catalog, and no other.
-  claim every count: Size {
-    (count <= result) == (count <= 10 or 10 * count <= catalog.size)
+// The most hotels that one import may remove. `max_removals` is the user's choice, if they made
+// one.
+pub fn removal_limit(catalog: Catalog, max_removals: Size?) -> Size {
+  claim if max_removals is some(chosen) { result == chosen }
+
+  // By default it allows any count up to 10 or up to a tenth of the catalog, and no other.
+  claim if max_removals is none {
+    every count: Size {
+      (count <= result) == (count <= 10 or 10 * count <= catalog.size)
+    }
   }
 
-  max(catalog.size / 10, 10)
+  max_removals else max(catalog.size / 10, 10)
 }
 
 fn find_doubt(lines: [Line], is_covered: Bool) -> Doubt? {
@@ -76,7 +81,12 @@ fn find_doubt(lines: [Line], is_covered: Bool) -> Doubt? {
 }
 
 // `lines` are in the feed's order, and `is_covered` says that they're all of its lines.
-pub fn compare(catalog: Catalog, lines: [Line], is_covered: Bool) -> Changes {
+pub fn compare(
+  catalog: Catalog,
+  lines: [Line],
+  is_covered: Bool,
+  max_removals: Size? = none,
+) -> Changes {
   // Each id's last line is an addition if the catalog lacks the id, and a change if it differs from
   // what the catalog has. Nothing else is either, whatever the doubt.
   claim every hotel: Frozen<Hotel> {
@@ -104,7 +114,7 @@ pub fn compare(catalog: Catalog, lines: [Line], is_covered: Bool) -> Changes {
 
   // All of the absent hotels go or none do, and never more than the limit.
   spec absent_count = count_absent(catalog, lines)
-  spec allowed = removal_limit(catalog)
+  spec allowed = removal_limit(catalog, max_removals)
   claim result.removed.is_empty() or result.removed.size == absent_count
   claim result.removed.size <= allowed
 
@@ -161,7 +171,7 @@ pub fn compare(catalog: Catalog, lines: [Line], is_covered: Bool) -> Changes {
     }
   }
 
-  limit = removal_limit(catalog)
+  limit = removal_limit(catalog, max_removals)
   if removed.size > limit {
     doubt = :over_limit(removed.size, limit)
     removed.clear()

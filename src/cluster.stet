@@ -168,7 +168,7 @@ pub spec fn Cluster.count_absent(self, catalog: Catalog) -> Int {
 }
 
 // Says how the catalog should change, if the import stops here.
-pub fn Cluster.conclude(self, catalog: Catalog) -> Outcome {
+pub fn Cluster.conclude(self, catalog: Catalog, max_removals: Size? = none) -> Outcome {
   // Each line is imported once if its first byte is covered, and otherwise not at all.
   claim every at: Int {
     copies(result.lines, at) == Int(starts_line(@bytes, at) and @coordinator.ledger.covers(at))
@@ -209,12 +209,16 @@ pub fn Cluster.conclude(self, catalog: Catalog) -> Outcome {
     }
   }
 
-  // Whatever the file says, at most a tenth of the catalog is removed, or 10 hotels if that's more.
-  claim result.changes.removed.size <= 10 or 10 * result.changes.removed.size <= catalog.size
+  // Whatever the file says, no more hotels are removed than the user allowed. If they didn't say,
+  // that's a tenth of the catalog, or 10 if that's more.
+  claim match max_removals {
+    some(chosen) => result.changes.removed.size <= chosen
+    none => result.changes.removed.size <= 10 or 10 * result.changes.removed.size <= catalog.size
+  }
 
   // A doubt is true of the file and of what was covered, and there's one whenever there should be.
   spec is_whole = @is_covered() and feed.is_understood(@bytes) and feed.has_hotels(@bytes)
-  spec allowed = changes.removal_limit(catalog)
+  spec allowed = changes.removal_limit(catalog, max_removals)
   claim match result.changes.doubt {
     some(:unread_bytes) => not @is_covered()
     some(:garbled_lines) => @is_covered() and not feed.is_understood(@bytes)
@@ -239,7 +243,7 @@ pub fn Cluster.conclude(self, catalog: Catalog) -> Outcome {
     latest_line_wins(self, lines, hotel)
   }
 
-  found = changes.compare(catalog, lines, @coordinator.ledger.is_complete())
+  found = changes.compare(catalog, lines, @coordinator.ledger.is_complete(), max_removals)
   Outcome { lines, changes: found }
 }
 

@@ -41,14 +41,31 @@ data Import {
   isolate: List<Isolation>,  // cut a worker off for a while, as in 2@1s..3s
   join: List<Offset>,        // add a worker at this time
   deadline: Offset?,         // stop at this time, finished or not
+
+  // remove none if more than N are absent (by default a tenth of the catalog, but at least 10)
+  max_removals: MaxRemovals?,
 }
 
 Import is cli.Cli {
   catalog as "CATALOG",
   feed as "FEED",
   quiet as "-q --quiet",
+  max_removals as "--max-removals N",
   crash as "--crash WORKER@TIME",
   isolate as "--isolate WORKER@FROM..UNTIL"
+}
+
+data MaxRemovals { count: Size }
+
+MaxRemovals is Shown {
+  fn text(self) -> Text { "{@count}" }
+}
+
+MaxRemovals is FromText {
+  misfit = "must be a whole number, 0 or more"
+
+  // A number too large for a Size acts as the largest Size, since no catalog reaches either.
+  fn read(text: Str) -> MaxRemovals? { MaxRemovals { count: try text.bytes.parse_size_clamped() } }
 }
 
 fn Import.plan(self) -> Plan {
@@ -101,15 +118,17 @@ fn run_import(options: Import) -> u8 {
         == (run.cluster.is_covered()
           and feed.is_understood(bytes)
           and feed.has_hotels(bytes)
-          and run.cluster.count_absent(catalog) <= changes.removal_limit(catalog))
+          and run.cluster.count_absent(catalog)
+            <= changes.removal_limit(catalog, options.max_removals?.count))
   }
 
-  // It's that run which is compared, and with the catalog that was named.
-  claim before Cluster.conclude(imported, known) {
+  // It's that run which is compared, and with the catalog and the limit that were named.
+  claim before Cluster.conclude(imported, known, max_removals) {
     last simulation.run returned run
       and identical(imported, run.cluster)
       and last read_catalog(options.catalog) returned catalog
       and known == catalog
+      and max_removals == options.max_removals?.count
   }
 
   // What that finds is listed, once and as it is, unless the user asked for quiet.
@@ -126,7 +145,7 @@ fn run_import(options: Import) -> u8 {
 
   catalog = read_catalog(options.catalog)
   run = simulation.run(io.read(options.feed.path()), plan)
-  outcome = run.cluster.conclude(catalog)
+  outcome = run.cluster.conclude(catalog, options.max_removals?.count)
   io.with_stdout(add => {
     if not options.quiet { report.list_changes(outcome.changes, add) }
     add(report.summarize(run, outcome))

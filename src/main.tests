@@ -188,3 +188,100 @@ test "a feed that was cut between lines doesn't empty the catalog" with scenario
     expect result.stdout.ends_with("removals withheld: {absent} absent, over the limit of 198\n")
   })
 }
+
+// The hotels h1, h2 and so on.
+fn inns(count: Size) -> Text { List.filled_by(count, index => inn(index + 1)).join("") }
+
+fn inn(number: Int, price_cents: Int = 100) -> Text {
+  listing("h{number}", price_cents).replace(`,"photos":[]`, "")
+}
+
+fn removals(first: Size, last: Size) -> Text {
+  List.filled_by(last - first + 1, index => "remove \"h{first + index}\"\n").join("")
+}
+
+test "if just as many are absent as the limit, they're all removed" with scenarios {
+  with_feed(inns(2), () => {
+    write_file("catalog", inns(12))
+    summary = """
+      worker 1  ################################................................
+      worker 2  ................................################################
+
+      from   to  lines  read by   how it got them
+         0   57      1  worker 1  first share
+        57  114      1  worker 2  first share
+
+      114 of 114 bytes and 2 lines imported in 200ms
+      0 splits, 0 rescues, 0 of 14 messages lost
+      0 added, 0 changed, 10 removed
+
+      """
+    expect run_command("run catalog feed --workers 2")
+      == CommandResult { stdout: removals(3, 12) + summary }
+  })
+}
+
+test "additions don't offset absences, but --max-removals lets them go" with scenarios {
+  enough = each("11", "12", "99999999999999999999999")
+  with_feed(inn(1, 250) + inn(13) + inn(14), () => {
+    write_file("catalog", inns(12))
+    changes = "add {listing("h13")}add {listing("h14")}change {listing("h1", 250)}"
+    summary = """
+      worker 1  ################################+...............................
+      worker 2  ................................+###############################
+
+      from   to  lines  read by   how it got them
+         0   87      2  worker 1  first share
+        87  173      1  worker 2  first share, cut mid-line
+
+      173 of 173 bytes and 3 lines imported in 200ms
+      0 splits, 0 rescues, 0 of 14 messages lost
+      2 added, 1 changed
+      """
+    expect run_command("run catalog feed --workers 2") == CommandResult {
+      exit_code: 1,
+      stdout: "{changes}{summary}, removals withheld: 11 absent, over the limit of 10\n",
+    }
+
+    expect run_command("run catalog feed --workers 2 --max-removals {enough}")
+      == CommandResult { stdout: "{changes}{removals(2, 12)}{summary}, 11 removed\n" }
+  })
+}
+
+test "an id that the catalog repeats doesn't raise the limit" with scenarios {
+  with_feed(inns(116), () => {
+    write_file("catalog", inns(129) + inn(1))
+    result = run_command("run catalog feed --workers 1 -q")
+    expect result.exit_code == 1
+    expect result.stdout.lines().last()
+      == "0 added, 0 changed, removals withheld: 13 absent, over the limit of 12"
+  })
+}
+
+test "the limit is the last reason, and no value of it lifts the others" with scenarios {
+  (text, options, reason) = each(
+    (inns(2), "--max-removals 0", "1 absent, over the limit of 0"),
+    (inns(2), "--max-removals 0 --deadline 0s", "some bytes weren't read"),
+    (inns(2), "--max-removals 1000 --deadline 0s", "some bytes weren't read"),
+    (inn(1) + "oops\n", "--max-removals 0", "some lines weren't understood"),
+    (inn(1) + "oops\n", "--max-removals 1000", "some lines weren't understood"),
+    ("\n", "--max-removals 0", "the feed lists no hotels"),
+    ("\n", "--max-removals 1000", "the feed lists no hotels"),
+  )
+
+  with_feed(text, () => {
+    write_file("catalog", inns(3))
+    result = run_command("run catalog feed --workers 1 {options}")
+    expect result.exit_code == 1 and not result.stdout.contains("remove ")
+    expect result.stdout.lines().last() == "0 added, 0 changed, removals withheld: {reason}"
+  })
+}
+
+test "--max-removals takes only a whole number, 0 or more" with scenarios {
+  rest = each(" 10%", " -1", " 1.5", " 1e3", " 1,000", " all", "=", "")
+  with_feed(listing("a"), () => {
+    result = run_command("run catalog feed --max-removals{rest}")
+    expect result.exit_code == 2 and result.stdout == ""
+    expect result.stderr.contains("--max-removals")
+  })
+}
