@@ -29,6 +29,9 @@ pub type Supply { rows: List<Row>, garbage: List<Garbage>?, has_last_newline: Bo
 pub type Mishap { worker: u8, tenths: u8, is_crash: Bool }
 pub type Ending = deadline | all_crash
 
+// With five ids, the default limit of 10 is never passed, but these often are.
+type Limit = Int where 0 <= it <= 4
+
 type Meaning = hotel(Row) | blank | garbled
 type KnownLine { start: Size = 0, text: Text, meaning: Meaning }
 
@@ -69,10 +72,16 @@ fn Supply.lines(self) -> List<KnownLine> {
 
 pub fn Supply.to_bytes(self) -> List<u8> { @lines().map(line => line.text).join("").into_bytes() }
 
-fn expected_doubt(seen: [KnownLine], is_covered: Bool) -> Doubt? {
+fn expected_doubt(known: [Row], seen: [KnownLine], is_covered: Bool, limit: Size) -> Doubt? {
   if not is_covered { return :unread_bytes }
   if seen.any(line => line.meaning is :garbled) { return :garbled_lines }
-  if seen.all(line => line.meaning is :blank) { :no_hotels } else { none }
+  if seen.all(line => line.meaning is :blank) { return :no_hotels }
+  absent = Id.all.filter(id => {
+    known.any(row => row.id == id)
+      and not seen.any(line => line.meaning is :hotel(row) and row.id == id)
+  })
+
+  if absent.size > limit { :over_limit(absent.size, limit) } else { none }
 }
 
 fn expected_verdicts(known: [Row], seen: [KnownLine], may_remove: Bool) -> List<Text> {
@@ -93,14 +102,20 @@ fn expected_verdicts(known: [Row], seen: [KnownLine], may_remove: Bool) -> List<
 }
 
 // Expects a run to have found what one reader would, who had only the lines in `seen`.
-fn expect_outcome(run: Simulation, known: [Row], seen: [KnownLine], is_covered: Bool) {
+fn expect_outcome(
+  run: Simulation,
+  known: [Row],
+  seen: [KnownLine],
+  is_covered: Bool,
+  limit: Limit?,
+) {
   catalog = changes.catalog_of(feed.read_all(known.map(row => row.to_json()).join("\n")))
-  outcome = run.cluster.conclude(catalog)
+  outcome = run.cluster.conclude(catalog, limit)
   found = outcome.changes.added.map(hotel => "add {json.encode(hotel)}")
     + outcome.changes.changed.map(hotel => "change {json.encode(hotel)}")
     + outcome.changes.removed.map(id => "remove {id}")
 
-  doubt = expected_doubt(seen, is_covered)
+  doubt = expected_doubt(known, seen, is_covered, limit else 10)
   expect outcome.changes.doubt == doubt
   expect found.sorted() == expected_verdicts(known, seen, doubt is none)
   expect outcome.lines.map(line => (line.start, line.end - line.start, line.entry is :garbled(_)))
@@ -144,9 +159,10 @@ test "with one survivor, any run finds what one careful reader would" (
   supply: Supply,
   seed: u64,
   mishaps: List<Mishap>,
+  limit: Limit?,
 ) {
   run = simulation.run(supply.to_bytes(), plan_of(seed, mishaps))
-  expect_outcome(run, known, supply.lines(), is_covered: true)
+  expect_outcome(run, known, supply.lines(), is_covered: true, limit: limit)
 }
 
 test "a run that's cut short finds what its covered lines say, and with a gap removes nothing" (
@@ -155,6 +171,7 @@ test "a run that's cut short finds what its covered lines say, and with a gap re
   seed: u64,
   mishaps: List<Mishap>,
   ending: Ending,
+  limit: Limit?,
 ) {
   bytes = supply.to_bytes()
   run = simulation.run(bytes, cut_short(plan_of(seed, mishaps), supply, ending))
@@ -164,5 +181,5 @@ test "a run that's cut short finds what its covered lines say, and with a gap re
   }
 
   seen = supply.lines().filter(line => is_read[line.start])
-  expect_outcome(run, known, seen, is_covered: not is_read.has(false))
+  expect_outcome(run, known, seen, is_covered: not is_read.has(false), limit: limit)
 }

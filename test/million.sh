@@ -34,3 +34,15 @@ code=0
 test "$code" = 1
 test "$(grep -c '^remove ' out)" = 0
 grep -q "removals withheld: some lines weren't understood" out
+
+# Nor does one that was cut between lines, unless the user allows that many removals.
+head -n 500000 feed > cut
+absent=$(awk -F'"' 'NR == FNR { listed[$4]; next } !($4 in listed) { n++ } END { print n }' cut catalog)
+code=0
+"$PROGRAM" run catalog cut > out || code=$?
+test "$code" = 1
+test "$(grep -c '^remove ' out)" = 0
+tail -n 1 out | tr -d , | grep -q "withheld: $absent absent over the limit of $(($(wc -l < catalog) / 10))\$"
+
+"$PROGRAM" run catalog cut --max-removals "$absent" > out
+test "$(grep -c '^remove ' out)" = "$absent"
