@@ -58,8 +58,7 @@ pub fn catalog_of(lines: [Line]) -> Catalog {
   catalog
 }
 
-// The most hotels that one import may remove. `max_removals` is the user's choice, if they made
-// one.
+// The most hotels that one import may remove. `max_removals` is the user's choice, if any.
 pub fn removal_limit(catalog: Catalog, max_removals: Size?) -> Size {
   claim if max_removals is some(chosen) { result == chosen }
 
@@ -71,6 +70,16 @@ pub fn removal_limit(catalog: Catalog, max_removals: Size?) -> Size {
   }
 
   max_removals else max(catalog.size / 10, 10)
+}
+
+fn find_absent(catalog: Catalog, listed: Catalog) -> List<Text> {
+  claim every id: Text {
+    result.count_of(id) == Int(catalog.has(id) and not listed.has(id))
+  }
+
+  claim result.size == catalog.keys().count(id => not listed.has(id))
+
+  catalog.filter_map((id, _) => if listed.has(id) { none } else { id })
 }
 
 fn find_doubt(lines: [Line], is_covered: Bool) -> Doubt? {
@@ -147,7 +156,7 @@ pub fn compare(
   }
 
   listed = catalog_of(lines)
-  var added = List<Frozen<Hotel>>(), changed = List<Frozen<Hotel>>(), removed = List<Text>()
+  var added = List<Frozen<Hotel>>(), changed = List<Frozen<Hotel>>()
   for id, hotel in listed {
     invariant has_distinct_ids(added) and has_distinct_ids(changed)
     invariant every seen: Frozen<Hotel> {
@@ -163,14 +172,7 @@ pub fn compare(
   }
 
   var doubt = find_doubt(lines, is_covered)
-  if doubt is none {
-    for id, _ in catalog {
-      invariant every gone in removed { removed.count_of(gone) == 1 and not _rest.has(gone) }
-
-      if not listed.has(id) { removed.push(id) }
-    }
-  }
-
+  var removed = if doubt is none { find_absent(catalog, listed) } else { [] }
   limit = removal_limit(catalog, max_removals)
   if removed.size > limit {
     doubt = :over_limit(removed.size, limit)
