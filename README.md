@@ -47,6 +47,23 @@ that can't be read, a garbled catalog or results that can't be written. It's 141
 Both files are held in memory: two million hotels (180 MB in each file) take about 4 seconds
 and 1.3 GB. Idle workers take time too: with 1,000, about 2 seconds for each 100 simulated ones.
 
+## When removals are withheld
+Nothing is removed if some bytes weren't read, some lines weren't understood or the feed lists no
+hotels. No option lifts those three.
+
+A feed that was cut between two lines looks like a shorter feed, so there's also a limit on
+removals. It's a tenth of the catalog's hotels, rounded down, or 10 if that's larger. An id that the
+catalog repeats counts once, and additions don't offset absences. Up to the limit, all of the absent
+hotels are removed. Over it, none is, the exit code is 1, and the last line reads:
+
+    0 added, 0 changed, removals withheld: 1,979 absent, over the limit of 198
+
+If the supplier confirms that those hotels are gone, run it again with `--max-removals 1979`. That
+option sets the limit to any whole number, 0 or more.
+
+**A cut that leaves the absences within the limit still goes unnoticed.** The hotels after the cut
+are removed, and the exit code is 0.
+
 ## How it works
 A line belongs to the byte range that holds its first byte, so a cut can fall anywhere.
 
@@ -74,10 +91,14 @@ messages are lost, repeated, delayed or reordered. src/safety.stet has the argum
 - The last covered line with an id is an addition if the catalog lacks that id, and a change if it
   differs from the catalog's hotel in any field. Nothing else is either, and no id comes twice.
 - No hotel is removed until every byte is covered and every line of the file is understood. Then
-  each absent hotel is removed, once, unless the feed lists no hotels at all.
+  each absent hotel is removed, once, unless the feed lists no hotels at all, or more are absent
+  than the limit.
+- An import removes all of the absent hotels or none, and never more than the limit, which is the
+  one that was given, or else the default above.
 - A hotel that any line of the file lists is never removed. Only white space counts as a blank line.
-- If removals are withheld, the reason is true. An import exits with 0 just if every byte was
-  covered, every line understood and some hotel listed. Otherwise it's 1, or 2 if it failed.
+- If removals are withheld, the reason is true, and so are its numbers. An import exits with 0 just
+  if every byte was covered, every line understood, some hotel listed and the limit not passed.
+  Otherwise it's 1, or 2 if it failed.
 - The catalog has just the ids that its file lists, and one with a garbled line is never accepted.
 - The command compares the run with that catalog, and passes the results on to be listed, once and
   unchanged, unless `--quiet` is given.
@@ -96,6 +117,7 @@ rule out a panic, or running out of memory. They take the JSON reader's word for
   (src/report.tests). That also checks that only a deadline leaves saved lines off the map.
 - That the simulator's faults happen as asked, that it counts lost messages truly, and that each
   option reaches it.
+- Reading the number after `--max-removals`, and the wording of each reason for withholding.
 - That one very long line doesn't stall an import with many workers.
 - That no tail in a whole run is below `--min-tail` when it's given away.
 - That the command keeps the details of each catalog hotel as its file has them.
