@@ -1,16 +1,7 @@
 # Notes
 
 ## Open questions
-- **May a feed with no hotels empty the catalog?** All of its bytes are covered and all of its
-  lines understood, so the spec would allow it. It's far likelier to be a failed download, so
-  removals are withheld.
-- **What if two lines have the same id?** The later one in the file wins, whoever read it first.
-  The alternative is to treat the repeat as not understood.
-- **Should additions and changes wait for the whole file too?** They don't, since the spec holds
-  back only removals. So if an id's later line is unread or garbled, its earlier line can print a
-  change that the whole file wouldn't.
-- **Does a line that leaves out `photos` mean that the hotel has none?** It's taken so, and prints a
-  change that drops the catalog's photos. The alternatives are to keep them, or require the field.
+None.
 
 ## Rules that must always hold
 1. Every line is imported once, and whole, even when a split falls inside it.
@@ -29,6 +20,10 @@
     every absent hotel is removed, and the exit code is 0.
 
 ## Other rules
+- A feed with no hotels removes nothing.
+- Of two lines with one id, the later in the file wins, whoever read it first.
+- Additions and changes don't wait for the whole file.
+- A line describes the whole hotel, so one without `photos` has none, whatever the catalog had.
 - Only workers crash. The coordinator and the store don't, and the feed doesn't change meanwhile.
 - A crashed worker never returns. One that restarts is a new worker, added by `--join`.
 - Messages carry everything but the final read of the store's lines, which takes no time.

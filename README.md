@@ -37,7 +37,7 @@ A column of the picture is `#` if that worker read all of it, and `+` if it read
 takes 3.8 simulated seconds, or 10.7 with `--no-splits`. `./feedsplit run --help` lists the other
 faults, and the same options always give the same run.
 
-The catalog and the feed both have one hotel on each line, whose `photos` may be left out:
+The catalog and the feed both have one hotel on each line, which may leave out `photos` if it has none:
 
     {"id":"h1","name":"Old Lodge","city":"Oslo","price_cents":9900,"photos":["1.jpg"]}
 
@@ -63,6 +63,9 @@ option sets the limit to any whole number, 0 or more.
 
 **A cut that leaves the absences within the limit still goes unnoticed.** The hotels after the cut
 are removed, and the exit code is 0.
+
+Additions and changes are printed even when removals are withheld. So **when bytes are unread or
+lines garbled, a repeated id may show its earlier line,** though the later one would have won.
 
 ## How it works
 A line belongs to the byte range that holds its first byte, so a cut can fall anywhere.

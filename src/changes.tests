@@ -65,3 +65,15 @@ test "as many as a tenth of the catalog may go, or 10, but one more withholds th
   over = compare(catalog, numbered(size - limit - 1), is_covered: true)
   expect over.removed.is_empty() and over.doubt == :over_limit(limit + 1, limit)
 }
+
+test "a line without photos drops the catalog's" {
+  catalog = catalog_of(feed.read_all(listing("a", photo_count: 2)))
+  lines = feed.read_all(listing("a").replace(`,"photos":[]`, ""))
+  expect compare(catalog, lines, is_covered: true).changed.map(hotel => hotel.photos.size) == [0]
+}
+
+test "a repeated id shows its earlier line if the later one is garbled" {
+  changes = compare_with(listing("a", 200) + listing("a")[..30])
+  expect changes.changed.map(hotel => hotel.price_cents) == [200]
+  expect changes.doubt == :garbled_lines
+}
