@@ -37,7 +37,7 @@ A column of the picture is `#` if that worker read all of it, and `+` if it read
 takes 3.8 simulated seconds, or 10.7 with `--no-splits`. `./feedsplit run --help` lists the other
 faults, and the same options always give the same run.
 
-The catalog and the feed both have one hotel on each line, which may leave out `photos` if it has none:
+The catalog and the feed both have one hotel on each line, and one without `photos` has none:
 
     {"id":"h1","name":"Old Lodge","city":"Oslo","price_cents":9900,"photos":["1.jpg"]}
 
