@@ -6,7 +6,8 @@ None.
 ## Rules that must always hold
 1. Every line is imported once, and whole, even when a split falls inside it.
 2. A worker never gives away a line that it has already committed.
-3. No hotel is removed as absent until every byte is covered and every line understood.
+3. No hotel is removed as absent until the runs together have covered every byte of this same feed,
+   and understood every line.
 4. A hotel that the feed lists is never removed.
 5. The map is true: each byte is in one range, and shows as read only if its lines were saved, by
    the worker that it names.
@@ -18,6 +19,12 @@ None.
 9. An import never removes more hotels than the limit, and removes all of the absent ones or none.
 10. When every byte is covered, every line understood, some hotel listed and the limit not passed,
     every absent hotel is removed, and the exit code is 0.
+11. However often an import is stopped and carried on, rule 1 holds, no worker rereads a line that
+    an earlier map showed as read, and the finished result is that of one unbroken run.
+12. A saved catalog holds just the feed's hotels, each as its last line gives it, so importing that
+    feed again changes nothing. It's saved last, and only if removals weren't withheld.
+13. A refusal prints no results and changes no file. Each file is replaced whole or not at all, even
+    if the program is killed.
 
 ## Other rules
 - A feed with no hotels removes nothing.
@@ -42,7 +49,14 @@ None.
 - The worker with the most unread bytes is asked for half of them. It refuses a request that another
   cut has overtaken, so no tail is below `--min-tail` when it's given away.
 - A repeated message counts once in the totals, and as lost only if neither copy was delivered.
-- At `--deadline`, lines that are saved but not yet reported count as unread.
+- At `--deadline`, lines that are saved but not yet reported count as unread, so the next run reads
+  them again.
+- From run 2 on there are no first shares. Each unread row of the last map is one range, even if it
+  touches another, and they're handed out in the feed's order.
+- Every run that saves its progress takes a number, even one that reads nothing.
+- An earlier run's row keeps its words, so "given by worker 3" there means that run's worker 3.
+- `--save-catalog` is refused for the feed or the progress file before anything is imported, even
+  if the progress file doesn't exist yet.
 - So that a run ends in reasonable time, it starts with at most 1,000 workers, loses at most 90% of
   messages, delays each by at most 10 s (a repeat by as much again), and schedules faults, joins
   and the deadline within 24 hours.
