@@ -1,0 +1,68 @@
+// Who has read which bytes of a feed. These are the rows of the map, and need no ledger to explain
+// them, so they can outlive their run.
+import ./ledger { Ledger, Task, WorkerId, holds }
+
+// How a worker came by a stretch.
+pub type Source = share | given_by(WorkerId) | rescued_from(WorkerId)
+
+pub data Credit { worker: WorkerId, source: Source }
+
+// Bytes that one worker read for one task or, with no credit, that nobody is known to have saved.
+pub data Stretch { start: Size, end: Size, credit: Credit? }
+
+pub spec fn spans(stretch: Stretch, byte: Int) -> Bool { stretch.start <= byte < stretch.end }
+
+pub type History { pub readonly feed_size: Size, pub readonly stretches: List<Stretch> }
+  // Each byte is in exactly one stretch.
+  claim every byte in 0..@feed_size { @stretches.count(stretch => spans(stretch, byte)) == 1 }
+
+// A stretch is a task's saved bytes, with its reader, or else its unsaved bytes, with nobody.
+spec fn is_part_of(stretch: Stretch, task: Task, ledger: Ledger) -> Bool {
+  (stretch.start == task.start
+      and stretch.end == task.saved
+      and stretch.credit?.worker == task.reader
+      and stretch.credit == credit_for(task, ledger))
+    or stretch == Stretch { start: task.saved, end: task.end, credit: none }
+}
+
+// The stretches are in the feed's order.
+pub fn History.of(ledger: Ledger) -> History {
+  claim result.feed_size == ledger.feed_size
+  claim every stretch in result.stretches {
+    any task in ledger.tasks { is_part_of(stretch, task, ledger) }
+  }
+
+  var stretches = List<Stretch>()
+  for index, task in ledger.tasks {
+    invariant every byte in 0..ledger.feed_size {
+      stretches.count(it => spans(it, byte)) == ledger.tasks[..index].count(it => holds(it, byte))
+    }
+
+    if task.start < task.saved {
+      credit = credit_for(task, ledger)
+      stretches.push(Stretch { start: task.start, end: task.saved, credit })
+    }
+
+    if task.saved < task.end {
+      stretches.push(Stretch { start: task.saved, end: task.end, credit: none })
+    }
+  }
+
+  stretches.sort_by_int(stretch => stretch.start)
+  History { feed_size: ledger.feed_size, stretches }
+}
+
+fn credit_for(task: Task, ledger: Ledger) -> Credit? {
+  worker = try task.reader
+  source: Source = match task.origin {
+    :share => :share
+    :tail(id) => :given_by(giver(ledger.tasks[id]))
+    :leftover(id) => :rescued_from(giver(ledger.tasks[id]))
+  }
+
+  Credit { worker, source }
+}
+
+fn giver(task: Task) -> WorkerId {
+  task.reader else panic("a task is only split or sealed once it has a reader")
+}
