@@ -63,6 +63,7 @@ fn list(history: History, bytes: [u8], lines: [Line]) -> Text {
 fn describe(source: Source) -> Text {
   match source {
     :share => "first share"
+    :carried_over => "carried over"
     :given_by(worker) => "given by {name_of(worker)}"
     :rescued_from(worker) => "rescued from {name_of(worker)}"
   }

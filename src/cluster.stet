@@ -3,8 +3,9 @@
 import ./changes { Catalog, Changes }
 import ./coordinator { Coordinator, MinTail }
 import ./feed { Line, are_in_order, are_true_to, copies, starts_line }
+import ./history { History, includes }
 import ./hotel { Hotel }
-import ./ledger { TaskId, WorkerId, has_saved }
+import ./ledger { Ledger, TaskId, WorkerId, has_saved }
 import ./network { MessageId, Network }
 import ./safety { Facts, Promise, is_message_sound, is_task_sound, is_worker_sound }
 import ./store { Store }
@@ -46,15 +47,19 @@ spec fn with_promise(
 
 pub data Outcome { lines: List<Line>, changes: Changes }
 
+// With a history, it carries on from there, and there are no first shares.
 pub fn Cluster.new(
   take bytes: List<u8>,
   worker_count: Size,
   share_count: Size,
   min_tail: MinTail?,
+  history: History? = none,
 ) -> Cluster {
   require share_count >= 1
+  require if history is some(past) { past.feed_size == bytes.size }
 
-  coordinator = Coordinator(bytes.size, share_count, min_tail)
+  ledger = if history is some(past) { Ledger.resume(past) } else { Ledger(bytes.size, share_count) }
+  coordinator = Coordinator(ledger, min_tail)
   workers = List.filled_by(worker_count, id => Worker(Size(id)))
   Cluster { bytes, coordinator, workers, store: Store(), network: Network() }
 }
@@ -108,7 +113,31 @@ pub fn Cluster.deliver(edit self, id: MessageId, now: Duration) {
 
 pub fn Cluster.forget(edit self, id: MessageId) { @network.forget(id) }
 
-// Collects from the store the lines that the coordinator knows to be saved, in the feed's order.
+// What the map shows, and the next run carries on from.
+pub fn Cluster.history(self) -> History { History.of(@coordinator.ledger) }
+
+// The lines that earlier runs imported. They follow from the feed's bytes, so no copy is kept.
+fn Cluster.earlier_lines(self) -> List<Line> {
+  claim are_true_to(result, @bytes)
+  claim every at: Int {
+    copies(result, at)
+      == if starts_line(@bytes, at) {
+        @coordinator.ledger.earlier.count(stretch => includes(stretch, at))
+      } else {
+        0
+      }
+  }
+
+  var lines = List<Line>()
+  for stretch in @coordinator.ledger.earlier {
+    lines.append(feed.read_range(@bytes, stretch.start, stretch.end))
+  }
+
+  lines
+}
+
+// The earlier runs' lines, and those that the coordinator knows to be in the store, in the feed's
+// order.
 fn Cluster.imported_lines(self) -> List<Line> {
   claim are_true_to(result, @bytes)
   claim are_in_order(result)
@@ -116,13 +145,14 @@ fn Cluster.imported_lines(self) -> List<Line> {
     copies(result, at) == Int(starts_line(@bytes, at) and @coordinator.ledger.covers(at))
   }
 
-  var lines = List<Line>()
+  var lines = @earlier_lines()
   for id, task in @coordinator.ledger.tasks {
     invariant are_true_to(lines, @bytes)
     invariant every at: Int {
       copies(lines, at)
         == if starts_line(@bytes, at) {
-          @coordinator.ledger.tasks[..id].count(earlier => has_saved(earlier, at))
+          @coordinator.ledger.earlier.count(stretch => includes(stretch, at))
+            + @coordinator.ledger.tasks[..id].count(done => has_saved(done, at))
         } else {
           0
         }

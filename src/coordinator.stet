@@ -34,10 +34,8 @@ pub type Coordinator {
   }
 
 // With no `min_tail`, it never asks for a split.
-pub fn Coordinator.new(feed_size: Size, share_count: Size, min_tail: MinTail?) -> Coordinator {
-  require share_count >= 1
-
-  Coordinator { ledger: Ledger(feed_size, share_count), min_tail }
+pub fn Coordinator.new(take ledger: Ledger, min_tail: MinTail?) -> Coordinator {
+  Coordinator { ledger, min_tail }
 }
 
 // Whether the ledger can take this news of a task without losing a saved line.

@@ -4,7 +4,7 @@ fn assigned(worker: WorkerId, task: TaskId, start: Size, end: Size) -> Message {
 
 // Workers 0 and 1 have been given 0..500 and 500..1000, and worker 2 has nothing to do.
 fn busy(min_tail: MinTail? = 50) -> Coordinator {
-  var coordinator = Coordinator(1000, 2, min_tail)
+  var coordinator = Coordinator(Ledger(1000, 2), min_tail)
   expect coordinator.direct(0, none, 0s) == assigned(0, 0, 0, 500)
   expect coordinator.direct(1, none, 0s) == assigned(1, 1, 500, 1000)
   coordinator
@@ -57,7 +57,7 @@ test "news of a split that comes after the seal frees nothing twice" {
 }
 
 test "a worker that was wrongly given up on gets twice as long next time" {
-  var coordinator = Coordinator(1000, 1, none)
+  var coordinator = Coordinator(Ledger(1000, 1), none)
   _ = coordinator.direct(0, none, 0s)
   expect coordinator.tick(2s) == [:seal(0, 0)]
   coordinator.note_seal(0, 0)

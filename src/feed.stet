@@ -37,9 +37,17 @@ pub fn read_line(feed: [u8], start: Size) -> Line {
 pub fn read_all(feed: [u8]) -> List<Line> {
   claim are_lines_of(result, feed, 0, feed.size) and are_in_order(result)
 
-  var lines = List<Line>(), at: Size = 0
-  while at < feed.size {
-    invariant at == feed.size or starts_line(feed, at)
+  read_range(feed, 0, feed.size)
+}
+
+// Reads the lines that belong to the bytes `from..to`.
+pub fn read_range(feed: [u8], from: Size, to: Size) -> List<Line> {
+  require from <= to <= feed.size
+  claim are_lines_of(result, feed, from, to) and are_in_order(result)
+
+  var lines = List<Line>(), at = next_line_start(feed, from, to)
+  while at < to {
+    invariant at >= to or starts_line(feed, at)
     invariant every earlier in lines { earlier.start < at }
 
     line = read_line(feed, at)

@@ -16,3 +16,10 @@ test "the lines are the parts between newlines" (is_newline: List<Bool>) {
   text = is_newline.map(it => if it { "\n" } else { "x" }).join("")
   expect read_all(text).map(line => text[line.start..line.end].trim()) == text.lines()
 }
+
+test "a range has the lines that start in it, whole" {
+  text = "ab\n\ncde\nf"
+  from = each(0..=text.size)
+  to = each(from..=text.size)
+  expect read_range(text, from, to) == within(read_all(text), from, to)
+}

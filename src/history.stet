@@ -3,18 +3,23 @@
 import ./ledger { Ledger, Task, WorkerId, holds }
 
 // How a worker came by a stretch.
-pub type Source = share | given_by(WorkerId) | rescued_from(WorkerId)
+pub type Source = share | carried_over | given_by(WorkerId) | rescued_from(WorkerId)
 
-pub data Credit { worker: WorkerId, source: Source }
+// Runs count from 1, and each has its own workers.
+pub data Credit { run: Size, worker: WorkerId, source: Source }
 
 // Bytes that one worker read for one task or, with no credit, that nobody is known to have saved.
 pub data Stretch { start: Size, end: Size, credit: Credit? }
 
-pub spec fn spans(stretch: Stretch, byte: Int) -> Bool { stretch.start <= byte < stretch.end }
+pub spec fn includes(stretch: Stretch, byte: Int) -> Bool { stretch.start <= byte < stretch.end }
 
-pub type History { pub readonly feed_size: Size, pub readonly stretches: List<Stretch> }
+pub type History {
+  pub readonly last_run: Size,
+  pub readonly feed_size: Size,
+  pub readonly stretches: List<Stretch>,
+}
   // Each byte is in exactly one stretch.
-  claim every byte in 0..@feed_size { @stretches.count(stretch => spans(stretch, byte)) == 1 }
+  claim every byte in 0..@feed_size { @stretches.count(stretch => includes(stretch, byte)) == 1 }
 
 // A stretch is a task's saved bytes, with its reader, or else its unsaved bytes, with nobody.
 spec fn is_part_of(stretch: Stretch, task: Task, ledger: Ledger) -> Bool {
@@ -25,17 +30,19 @@ spec fn is_part_of(stretch: Stretch, task: Task, ledger: Ledger) -> Bool {
     or stretch == Stretch { start: task.saved, end: task.end, credit: none }
 }
 
-// The stretches are in the feed's order.
+// The earlier runs' stretches as they were, and this run's, all in the feed's order.
 pub fn History.of(ledger: Ledger) -> History {
-  claim result.feed_size == ledger.feed_size
+  claim result.last_run == ledger.run and result.feed_size == ledger.feed_size
   claim every stretch in result.stretches {
-    any task in ledger.tasks { is_part_of(stretch, task, ledger) }
+    ledger.earlier.has(stretch) or any task in ledger.tasks { is_part_of(stretch, task, ledger) }
   }
 
-  var stretches = List<Stretch>()
+  var stretches = ledger.earlier
   for index, task in ledger.tasks {
     invariant every byte in 0..ledger.feed_size {
-      stretches.count(it => spans(it, byte)) == ledger.tasks[..index].count(it => holds(it, byte))
+      stretches.count(it => includes(it, byte))
+        == ledger.earlier.count(it => includes(it, byte))
+          + ledger.tasks[..index].count(it => holds(it, byte))
     }
 
     if task.start < task.saved {
@@ -49,18 +56,19 @@ pub fn History.of(ledger: Ledger) -> History {
   }
 
   stretches.sort_by_int(stretch => stretch.start)
-  History { feed_size: ledger.feed_size, stretches }
+  History { last_run: ledger.run, feed_size: ledger.feed_size, stretches }
 }
 
 fn credit_for(task: Task, ledger: Ledger) -> Credit? {
   worker = try task.reader
   source: Source = match task.origin {
     :share => :share
+    :carried_over => :carried_over
     :tail(id) => :given_by(giver(ledger.tasks[id]))
     :leftover(id) => :rescued_from(giver(ledger.tasks[id]))
   }
 
-  Credit { worker, source }
+  Credit { run: ledger.run, worker, source }
 }
 
 fn giver(task: Task) -> WorkerId {

@@ -2,13 +2,14 @@
 //
 // A task's saved position only rises, and its end only falls. So reports can be merged in any
 // order, any number of times, and a later one makes up for any that was lost.
+import ./history { History, Stretch, includes }
 
 pub type WorkerId = Size
 pub type TaskId = Size
 
-// How a task came to be: as a first share, as a tail that another task's reader gave away, or as
-// what was left of a task whose reader went silent.
-pub type Origin = share | tail(TaskId) | leftover(TaskId)
+// How a task came to be: as a first share, as bytes that the last run left unread, as a tail that
+// another task's reader gave away, or as what was left of a task whose reader went silent.
+pub type Origin = share | carried_over | tail(TaskId) | leftover(TaskId)
 
 // The lines that start in `start..end`. Those that start before `saved` are in the store.
 pub data Task { start: Size, saved: Size, end: Size, origin: Origin, reader: WorkerId? = none }
@@ -19,13 +20,22 @@ pub spec fn has_saved(task: Task, byte: Int) -> Bool { task.start <= byte < task
 
 pub type Ledger {
   pub readonly feed_size: Size,
-  pub readonly tasks: List<Task>,
+  pub readonly run: Size = 1,
+  pub readonly earlier: List<Stretch> = [],  // What earlier runs read.
+  pub readonly tasks: List<Task>,            // This run's work, which is all the rest.
   assigned_count: Size = 0,
 }
   claim every task in @tasks { task.start <= task.saved <= task.end <= @feed_size }
 
-  // Each byte is in exactly one task.
-  claim every byte in 0..@feed_size { @tasks.count(task => holds(task, byte)) == 1 }
+  claim every stretch in @earlier {
+    stretch.start < stretch.end <= @feed_size and stretch.credit is not none
+  }
+
+  // Each byte is in exactly one task, unless an earlier run read it, and then it's in none.
+  claim every byte in 0..@feed_size {
+    @earlier.count(stretch => includes(stretch, byte)) + @tasks.count(task => holds(task, byte))
+      == 1
+  }
 
   // Tasks are handed out in the order of their ids.
   claim @assigned_count <= @tasks.size
@@ -61,6 +71,21 @@ pub fn Ledger.new(feed_size: Size, share_count: Size) -> Ledger {
   Ledger { feed_size, tasks }
 }
 
+// Begins the next run, with a task for each stretch that the last one left unread.
+pub fn Ledger.resume(history: History) -> Ledger {
+  var earlier = List<Stretch>(), tasks = List<Task>()
+  for stretch in history.stretches {
+    Stretch { start, end, credit } = stretch
+    if credit is none {
+      tasks.push(Task { start, saved: start, end, origin: :carried_over })
+    } else {
+      earlier.push(stretch)
+    }
+  }
+
+  Ledger { feed_size: history.feed_size, run: history.last_run + 1, earlier, tasks }
+}
+
 // Gives the oldest waiting task, if there's one, to this worker.
 pub fn Ledger.assign(edit self, worker: WorkerId) -> TaskId? {
   id = @assigned_count
@@ -84,13 +109,21 @@ pub fn Ledger.record(edit self, id: TaskId, saved: Size, end: Size, origin: Orig
   }
 }
 
+pub spec fn Ledger.was_read_earlier(self, byte: Int) -> Bool {
+  any stretch in @earlier { includes(stretch, byte) }
+}
+
 pub spec fn Ledger.covers(self, byte: Int) -> Bool {
-  any task in @tasks { has_saved(task, byte) }
+  @was_read_earlier(byte) or any task in @tasks { has_saved(task, byte) }
 }
 
 pub fn Ledger.is_complete(self) -> Bool {
   claim if result {
-    every byte in 0..@feed_size { @tasks.count(task => has_saved(task, byte)) == 1 }
+    every byte in 0..@feed_size {
+      @earlier.count(stretch => includes(stretch, byte))
+          + @tasks.count(task => has_saved(task, byte))
+        == 1
+    }
   }
 
   // It says no only if there's a byte that nobody has saved.

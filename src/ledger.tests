@@ -30,3 +30,16 @@ test "one unsaved byte keeps the ledger incomplete" {
   ledger.record(1, 10, 10, :tail(1))
   expect ledger.is_complete()
 }
+
+test "each unread stretch is carried over by itself, and in the feed's order" {
+  var first = Ledger(30, 3)
+  for worker in 0..3 { _ = first.assign(worker) }
+  first.record(0, 4, 7, :tail(0))
+  first.record(2, 25, 30, :tail(2))
+
+  var second = Ledger.resume(History.of(first))
+  expect second.run == 2 and second.earlier.map(it => (it.start, it.end)) == [(0, 4), (20, 25)]
+  handed_out = List.filled_by(5, _ => second.assign(0)).filter_map(id => id)
+  expect handed_out.map(id => (second.tasks[id].start, second.tasks[id].end))
+    == [(4, 7), (7, 10), (10, 20), (25, 30)]
+}

@@ -4,6 +4,7 @@ import random
 import ./changes { Doubt }
 import ./faults { Crash, Isolation }
 import ./feed
+import ./history { History }
 import ./simulation { Plan, Simulation }
 
 // There are few ids and versions, so that they often meet. For each field, there are two versions
@@ -141,8 +142,13 @@ pub fn plan_of(seed: u64, mishaps: [Mishap]) -> Plan {
 
 // Ends the plan's run early. The times are drawn from the length of the whole run, since a time
 // that was generated blindly would mostly come before the first line is saved, or after the last.
-pub fn cut_short(take plan: Plan, supply: Supply, ending: Ending) -> Plan {
-  length = simulation.run(supply.to_bytes(), plan).now.ms()
+pub fn cut_short(
+  take plan: Plan,
+  supply: Supply,
+  ending: Ending,
+  history: History? = none,
+) -> Plan {
+  length = simulation.run(supply.to_bytes(), plan, history).now.ms()
   var rng = random.new(~plan.seed)
   match ending {
     :deadline => plan.deadline = 1ms * rng.between(0, length)
@@ -182,4 +188,45 @@ test "a run that's cut short finds what its covered lines say, and with a gap re
 
   seen = supply.lines().filter(line => is_read[line.start])
   expect_outcome(run, known, seen, is_covered: not is_read.has(false), limit: limit)
+}
+
+// A run that's stopped, for the next to carry on from.
+pub type Stop { seed: u64, mishap: Mishap?, ending: Ending }
+pub type Stops = List<Stop> where it.size <= 4
+
+pub fn Stop.plan(self, supply: Supply, history: History?) -> Plan {
+  plan = plan_of(@seed, if @mishap is some(mishap) { [mishap] } else { [] })
+  cut_short(plan, supply, @ending, history)
+}
+
+test "however often it's stopped, an import rereads nothing and ends as an unbroken one does" (
+  known: List<Row>,
+  supply: Supply,
+  stops: Stops,
+  seed: u64,
+  mishaps: List<Mishap>,
+  limit: Limit?,
+) {
+  bytes = supply.to_bytes()
+  var history: History? = none, is_read = List.filled(bytes.size, false)
+  for index in 0..=stops.size {
+    plan = if stops.get(index) is some(stop) {
+      stop.plan(supply, history)
+    } else {
+      plan_of(seed, mishaps)
+    }
+
+    var begun = Set<Size>()
+    run = simulation.run_noting_lines(bytes, plan, history, edit begun)
+    expect not begun.any(start => is_read[start])
+    for task in run.cluster.coordinator.ledger.tasks {
+      for byte in task.start..task.saved { is_read[byte] = true }
+    }
+
+    seen = supply.lines().filter(line => is_read[line.start])
+    expect_outcome(run, known, seen, is_covered: not is_read.has(false), limit: limit)
+    history = run.cluster.history()
+  }
+
+  expect not is_read.has(false)
 }

@@ -5,14 +5,13 @@ import ./byte_map
 import ./changes { Changes, Doubt }
 import ./cluster { Outcome }
 import ./feed { Line }
-import ./history { History }
 import ./simulation { Simulation }
 
 // All that's printed after the list of changes.
 pub fn summarize(run: Simulation, outcome: Outcome) -> Text {
   cluster = run.cluster
   garbled = describe_garbled(cluster.bytes, outcome.lines).map(problem => "{problem}\n").join("")
-  history = History.of(cluster.coordinator.ledger)
+  history = cluster.history()
   map = byte_map.draw(history, cluster.workers.size, cluster.bytes, outcome.lines)
   garbled + map + count_work(run, outcome.lines.size) + count_changes(outcome.changes)
 }

@@ -4,6 +4,7 @@ import ./cluster { Cluster }
 import ./coordinator { MinTail, heartbeat }
 import ./faults { Crash, Isolation, Offset }
 import ./feed { Line }
+import ./history { History }
 import ./ledger { WorkerId }
 import ./messages { Node }
 import ./network { MessageId }
@@ -67,19 +68,19 @@ fn import_time(line: Line) -> Duration {
 }
 
 // Runs until every byte is accounted for, the deadline comes, or every worker has crashed and the
-// coordinator has learned how far each got.
-pub fn run(take bytes: List<u8>, plan: Plan) -> Simulation {
+// coordinator has learned how far each got. With a history, it reads only what that left unread.
+pub fn run(take bytes: List<u8>, plan: Plan, history: History? = none) -> Simulation {
   require plan.is_valid()
   claim result.cluster.bytes == old bytes
 
-  var simulation = prepare(bytes, plan)
+  var simulation = prepare(bytes, plan, history)
   while simulation.step() {}
   simulation
 }
 
-fn prepare(take bytes: List<u8>, plan: Plan) -> Simulation {
+fn prepare(take bytes: List<u8>, plan: Plan, history: History? = none) -> Simulation {
   var simulation = Simulation {
-    cluster: Cluster(bytes, plan.total_workers(), plan.workers, plan.min_tail),
+    cluster: Cluster(bytes, plan.total_workers(), plan.workers, plan.min_tail, history),
     plan,
     rng: random.new(plan.seed),
     is_reading: List.filled(plan.total_workers(), false),

@@ -33,6 +33,23 @@ pub fn run_watched(bytes: [u8], plan: Plan, edit witness: Witness) -> Simulation
   }
 }
 
+// Runs as `run` does, and notes where each line starts that any worker takes up, saved or not.
+pub fn run_noting_lines(
+  bytes: [u8],
+  plan: Plan,
+  history: History?,
+  edit begun: Set<Size>,
+) -> Simulation {
+  var simulation = prepare(bytes, plan, history)
+  while simulation.step() {
+    for worker in simulation.cluster.workers {
+      if worker.job?.unsaved.last() is some(line) { begun.add(line.start) }
+    }
+  }
+
+  simulation
+}
+
 // 200 hotels, of which the first 40 take 200 times as long as the rest.
 fn lopsided() -> List<u8> {
   List.filled_by(200, n => listing("h{n}", 100, if n < 40 { 10 } else { 0 })).join("").into_bytes()
@@ -105,6 +122,24 @@ test "an import that's stopped, or has no workers left, keeps its lines and remo
   outcome = run(lopsided(), plan).cluster.conclude(catalog)
   expect outcome.lines == feed.read_all(lopsided())[..line_count]
   expect outcome.changes.removed.is_empty() and outcome.changes.doubt == :unread_bytes
+}
+
+test "the next run reads again a line that was saved but not reported by the deadline" {
+  first = run(lopsided(), Plan { workers: 1, deadline: 3s })
+  expect first.cluster.store.checkpoints[0].lines.size == 14 and first.lines().size == 13
+
+  second = run(lopsided(), Plan { workers: 1 }, first.cluster.history())
+  expect second.cluster.store.checkpoints[0].lines == feed.read_all(lopsided())[13..]
+  expect second.lines() == feed.read_all(lopsided())
+}
+
+test "a range that was carried over is split and rescued like any other" {
+  history = run(lopsided(), Plan { workers: 1, deadline: 1s }).cluster.history()
+  second = run(lopsided(), Plan { max_delay: 0s, crashes: [Crash { worker: 0, at: 1s }] }, history)
+  tasks = second.cluster.coordinator.ledger.tasks
+  expect tasks[0].origin == :carried_over and tasks[0].reader == 0
+  expect tasks[1].origin == :tail(0) and tasks.any(task => task.origin == :leftover(0))
+  expect second.lines() == feed.read_all(lopsided())
 }
 
 // The tests above would still pass if the faults never happened. These check that they do.
