@@ -16,8 +16,17 @@ fn name_of(worker: WorkerId) -> Text { "worker {worker + 1}" }
 
 fn picture(history: History, worker_count: Size) -> Text {
   var rows = List<List<Text>>()
+  earlier = history.stretches.filter(stretch => {
+    stretch.credit is some(credit) and credit.run < history.last_run
+  })
+
+  if not earlier.is_empty() { rows.push(["earlier", bar(earlier, history.feed_size)]) }
+
   for worker in 0..worker_count {
-    read = history.stretches.filter(stretch => stretch.credit?.worker == worker)
+    read = history.stretches.filter(stretch => {
+      stretch.credit is some(credit) and credit.run == history.last_run and credit.worker == worker
+    })
+
     rows.push([name_of(worker), bar(read, history.feed_size)])
   }
 
@@ -45,11 +54,10 @@ fn list(history: History, bytes: [u8], lines: [Line]) -> Text {
   for stretch in history.stretches {
     var row: List<Text> = [stretch.start.with_commas(), stretch.end.with_commas()]
     if stretch.credit is some(credit) {
-      line_count = lines.partition_point(line => line.start < stretch.end)
-        - lines.partition_point(line => line.start < stretch.start)
+      when = if credit.run < history.last_run { " in run {credit.run}" } else { "" }
       is_mid_line = feed.next_line_start(bytes, stretch.start, stretch.end) != stretch.start
       how = describe(credit.source) + if is_mid_line { ", cut mid-line" } else { "" }
-      row.append([line_count.with_commas(), name_of(credit.worker), how])
+      row.append([count_lines(stretch, lines).with_commas(), name_of(credit.worker) + when, how])
     } else {
       row.append(["", "nobody"])
     }
@@ -58,6 +66,12 @@ fn list(history: History, bytes: [u8], lines: [Line]) -> Text {
   }
 
   unicode.format_table(rows, [:right, :right, :right])
+}
+
+// How many of these lines, which are in order, belong to the stretch.
+pub fn count_lines(stretch: Stretch, lines: [Line]) -> Int {
+  lines.partition_point(line => line.start < stretch.end)
+    - lines.partition_point(line => line.start < stretch.start)
 }
 
 fn describe(source: Source) -> Text {

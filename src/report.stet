@@ -5,15 +5,19 @@ import ./byte_map
 import ./changes { Changes, Doubt }
 import ./cluster { Outcome }
 import ./feed { Line }
+import ./ledger { Ledger }
 import ./simulation { Simulation }
 
 // All that's printed after the list of changes.
 pub fn summarize(run: Simulation, outcome: Outcome) -> Text {
   cluster = run.cluster
   garbled = describe_garbled(cluster.bytes, outcome.lines).map(problem => "{problem}\n").join("")
-  history = cluster.history()
-  map = byte_map.draw(history, cluster.workers.size, cluster.bytes, outcome.lines)
-  garbled + map + count_work(run, outcome.lines.size) + count_changes(outcome.changes)
+  map = byte_map.draw(cluster.history(), cluster.workers.size, cluster.bytes, outcome.lines)
+  garbled
+    + map
+    + count_head_start(cluster.coordinator.ledger, outcome.lines)
+    + count_work(run, outcome.lines.size)
+    + count_changes(outcome.changes)
 }
 
 pub fn list_changes(changes: Changes, add: fn([u8]) fails io.Error) {
@@ -51,9 +55,19 @@ pub fn describe_garbled(bytes: [u8], lines: [Line]) -> List<Text> {
   descriptions
 }
 
+fn bytes_read_earlier(ledger: Ledger) -> Int { ledger.earlier.sum(it => it.end - it.start) }
+
+fn count_head_start(ledger: Ledger, lines: [Line]) -> Text {
+  if ledger.run == 1 { return "" }
+  line_count = ledger.earlier.sum(stretch => byte_map.count_lines(stretch, lines))
+  "run {ledger.run} began with {bytes_read_earlier(ledger).with_noun("byte", "bytes")} "
+    + "and {line_count.with_noun("line", "lines")}\n"
+}
+
+// The bytes and lines are those of all the runs, and the rest is this run's alone.
 fn count_work(run: Simulation, line_count: Int) -> Text {
   ledger = run.cluster.coordinator.ledger
-  read = ledger.tasks.sum(task => task.saved - task.start)
+  read = bytes_read_earlier(ledger) + ledger.tasks.sum(task => task.saved - task.start)
   splits = ledger.tasks.count(task => task.origin is :tail(_))
   rescues = ledger.tasks.count(task => task.origin is :leftover(_) and task.reader is not none)
   sent = run.cluster.network.sent_count

@@ -1,19 +1,31 @@
 // Compares the printed map of a run with what a witness saw happen in it.
+import ./history { History }
 import ./hotel { Hotel }
-import ./model { Ending, Mishap, Supply }
+import ./model { Ending, Mishap, Stops, Supply }
+import ./simulation { Plan }
 import ./witness { Saving, Witness }
 
-// A row for each task's savings, and one for each gap.
-fn expected_rows(witness: Witness, bytes: [u8]) -> List<Text> {
+// A row for each task's savings, in each run so far, and one for each gap.
+fn expected_rows(witnesses: [Witness], bytes: [u8]) -> List<Text> {
+  var saved = List<(Size, Size, Text)>()
+  for index, witness in witnesses {
+    when = if index + 1 < witnesses.size { " in run {index + 1}" } else { "" }
+    for savings in witness.heard_savings().chunks_by(saving => saving.task) {
+      Saving { task, worker, from, .. } = savings[0]
+      expect savings.all(saving => saving.worker == worker)
+      line_count = savings.sum(saving => saving.line_count)
+      source = witness.source_of(task) else if index == 0 { "first share" } else { "carried over" }
+      cut = if from > 0 and bytes[from - 1] != '\n' { " cut mid-line" } else { "" }
+      to = savings[savings.size - 1].to
+      saved.push((from, to, "{line_count} worker {worker + 1}{when} {source}{cut}"))
+    }
+  }
+
   var rows = List<Text>(), at = 0
-  for savings in witness.heard_savings().chunks_by(saving => saving.task) {
-    Saving { task, worker, from, .. } = savings[0]
-    expect savings.all(saving => saving.worker == worker)
+  for (from, to, details) in saved.sorted() {
     if at < from { rows.push("{at} {from} nobody") }
-    at = savings[savings.size - 1].to
-    line_count = savings.sum(saving => saving.line_count)
-    cut = if from > 0 and bytes[from - 1] != '\n' { " cut mid-line" } else { "" }
-    rows.push("{from} {at} {line_count} worker {worker + 1} {witness.source_of(task)}{cut}")
+    rows.push("{from} {to} {details}")
+    at = to
   }
 
   if at < bytes.size { rows.push("{at} {bytes.size} nobody") }
@@ -36,13 +48,23 @@ fn printed_rows(listed: Str) -> List<Text> {
 }
 
 // Works out the picture a byte at a time.
-fn expected_picture(savings: [Saving], worker_count: Size, feed_size: Size) -> List<Text> {
+fn expected_picture(
+  earlier: [Saving],
+  savings: [Saving],
+  worker_count: Size,
+  feed_size: Size,
+) -> List<Text> {
   var readers = List.filled<Text>(feed_size, "unread")
+  for saving in earlier {
+    for byte in saving.from..saving.to { readers[byte] = "earlier" }
+  }
+
   for saving in savings {
     for byte in saving.from..saving.to { readers[byte] = "worker {saving.worker + 1}" }
   }
 
   var names = List.filled_by(worker_count, worker => "worker {worker + 1}")
+  if readers.has("earlier") { names.insert(0, "earlier") }
   if readers.has("unread") { names.push("unread") }
   width = min(feed_size, 64)
   names.map(name => {
@@ -55,19 +77,14 @@ fn expected_picture(savings: [Saving], worker_count: Size, feed_size: Size) -> L
   })
 }
 
-test "the map names the worker whose commits saved each row, and whom it got the bytes from" (
-  supply: Supply,
-  seed: u64,
-  mishaps: List<Mishap>,
-  ending: Ending?,
-) {
-  bytes = supply.to_bytes()
-  var plan = model.plan_of(seed, mishaps), witness = Witness()
-  if ending is some(how) { plan = model.cut_short(plan, supply, how) }
-  run = simulation.run_watched(bytes, plan, edit witness)
+// `witnesses` has one for each run so far, and this run's comes last.
+fn expect_summary(run: Simulation, plan: Plan, witnesses: [Witness], ending: Ending?) {
+  bytes = run.cluster.bytes
   outcome = run.cluster.conclude(changes.Catalog())
   summary = summarize(run, outcome)
   sections = summary.split_text("\n\n").list()
+  earlier = witnesses[..witnesses.size - 1].flat_map(it => it.heard_savings())
+  witness = witnesses[witnesses.size - 1]
 
   // Only a deadline can leave saved lines off the map.
   savings = witness.heard_savings()
@@ -77,13 +94,50 @@ test "the map names the worker whose commits saved each row, and whom it got the
   if sections is [picture, listed, _] {
     garbled_count = outcome.lines.count(line => line.entry is :garbled(_))
     expect picture.lines()[garbled_count..].join("\n")
-      == expected_picture(savings, plan.total_workers(), bytes.size).join("\n")
-    expect printed_rows(listed) == expected_rows(witness, bytes)
+      == expected_picture(earlier, savings, plan.total_workers(), bytes.size).join("\n")
+    expect printed_rows(listed) == expected_rows(witnesses, bytes)
   }
 
+  var expected = List<Int>()
+  if witnesses.size > 1 {
+    expected = [
+      witnesses.size,
+      earlier.sum(it => it.to - it.from),
+      earlier.sum(it => it.line_count),
+    ]
+  }
+
+  all = earlier + savings
+  expected.append([all.sum(it => it.to - it.from), bytes.size, all.sum(it => it.line_count)])
   totals = sections[sections.size - 1].replace(",", "").words().filter_map(word => word.to_int())
-  expect totals[..3]
-    == [savings.sum(it => it.to - it.from), bytes.size, savings.sum(it => it.line_count)]
+  expect totals[..expected.size] == expected
+}
+
+test "the map names the worker whose commits saved each row, and whom it got the bytes from" (
+  supply: Supply,
+  seed: u64,
+  mishaps: List<Mishap>,
+  ending: Ending?,
+) {
+  var plan = model.plan_of(seed, mishaps), witness = Witness()
+  if ending is some(how) { plan = model.cut_short(plan, supply, how) }
+  run = simulation.run_watched(supply.to_bytes(), plan, edit witness)
+  expect_summary(run, plan, [witness], ending)
+}
+
+test "a later run's map keeps the earlier rows, and its totals count them" (
+  supply: Supply,
+  stops: Stops,
+) {
+  var history: History? = none, witnesses = List<Witness>()
+  for stop in stops {
+    plan = stop.plan(supply, history)
+    var witness = Witness()
+    run = simulation.run_watched(supply.to_bytes(), plan, edit witness, history)
+    witnesses.push(witness)
+    expect_summary(run, plan, witnesses, stop.ending)
+    history = run.cluster.history()
+  }
 }
 
 test "a garbled line's number counts the unread lines before it" {

@@ -12,8 +12,13 @@ fn Simulation.answer_to(self, id: MessageId) -> messages.Message? {
 }
 
 // Runs as `run` does, and shows the witness each message as it's sent and as it arrives.
-pub fn run_watched(bytes: [u8], plan: Plan, edit witness: Witness) -> Simulation {
-  var simulation = prepare(bytes, plan)
+pub fn run_watched(
+  bytes: [u8],
+  plan: Plan,
+  edit witness: Witness,
+  history: History? = none,
+) -> Simulation {
+  var simulation = prepare(bytes, plan, history)
   loop {
     action = simulation.events.peek()?.action else panic("there's always a tick to come")
     sent_before = simulation.cluster.network.sent_count

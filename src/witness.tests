@@ -68,10 +68,11 @@ pub fn Witness.heard_savings(self) -> List<Saving> {
   heard.sorted_by(saving => saving.from)
 }
 
-// Says who had a task's bytes just before, and how they came to change hands.
-pub fn Witness.source_of(self, task: TaskId) -> Text {
+// Says who had a task's bytes just before, and how they came to change hands. Returns none if
+// nobody in this run had them.
+pub fn Witness.source_of(self, task: TaskId) -> Text? {
   start = @grants[task].start
   holders = @grants.values().filter(it => it.task < task and it.start <= start < it.end)
-  previous = holders.max_by(it => it.task) else return "first share"
+  previous = try holders.max_by(it => it.task)
   "{@handovers[(previous.task, start)]} worker {previous.worker + 1}"
 }
