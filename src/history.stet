@@ -21,6 +21,21 @@ pub type History {
   // Each byte is in exactly one stretch.
   claim every byte in 0..@feed_size { @stretches.count(stretch => includes(stretch, byte)) == 1 }
 
+// Takes rows that come from outside. Returns none unless they follow each other from the first byte
+// to the last, and were read in runs up to `last_run`, after which there's a number for the next.
+pub fn History.checked(last_run: Size, feed_size: Size, stretches: [Stretch]) -> History? {
+  if last_run < 1 or Size.of(last_run + 1) is none { return none }
+
+  var at: Size = 0
+  for stretch in stretches {
+    if stretch.start != at or stretch.end <= at { return none }
+    if stretch.credit is some(credit) and not (1 <= credit.run <= last_run) { return none }
+    at = stretch.end
+  }
+
+  if at == feed_size { History { last_run, feed_size, stretches } } else { none }
+}
+
 // A stretch is a task's saved bytes, with its reader, or else its unsaved bytes, with nobody.
 spec fn is_part_of(stretch: Stretch, task: Task, ledger: Ledger) -> Bool {
   (stretch.start == task.start
