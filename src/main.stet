@@ -7,9 +7,10 @@ import ./cluster { Cluster }
 import ./coordinator { MinTail }
 import ./faults { Crash, Isolation, Offset }
 import ./feed
+import ./progress_file
 import ./report
 import ./sample
-import ./simulation { Delay, Loss, Percent, Plan, WorkerCount }
+import ./simulation { Delay, Loss, Percent, Plan, Simulation, WorkerCount }
 
 // Simulates workers that share the import of one hotel feed.
 type Command =
@@ -41,6 +42,7 @@ data Import {
   isolate: List<Isolation>,  // cut a worker off for a while, as in 2@1s..3s
   join: List<Offset>,        // add a worker at this time
   deadline: Offset?,         // stop at this time, finished or not
+  progress: cli.File?,       // carry on from this file, if it exists, and save the run to it
 
   // remove none if more than N are absent (by default a tenth of the catalog, but at least 10)
   max_removals: MaxRemovals?,
@@ -51,6 +53,7 @@ Import is cli.Cli {
   feed as "FEED",
   quiet as "-q --quiet",
   max_removals as "--max-removals N",
+  progress as "--progress FILE",
   crash as "--crash WORKER@TIME",
   isolate as "--isolate WORKER@FROM..UNTIL"
 }
@@ -102,6 +105,25 @@ fn read_catalog(file: cli.File) -> Catalog {
   changes.catalog_of(lines)
 }
 
+type Refusal { file: cli.File, reason: LogLine }
+
+// Makes the next run of the import that this file keeps, and saves it there. Commands that share
+// the file take turns, so that none undoes another's work.
+fn carry_on(file: cli.File, bytes: [u8], plan: Plan) -> Simulation {
+  var latest: Simulation? = none
+  io.update(file.path(), saved => {
+    history = if saved is some(contents) { progress_file.decode(contents, bytes) } else { none }
+    run = simulation.run(bytes, plan, history)
+    contents = progress_file.encode(run.cluster.history(), bytes)
+    latest = run
+    contents
+  }) catch progress_file.Problem(problem) {
+    fail Refusal { file, reason: problem.message }
+  }
+
+  latest else panic("an update that succeeds has called its closure")
+}
+
 // Returns the exit code, which is 1 if removals were withheld.
 fn run_import(options: Import) -> u8 {
   claim if succeeds { result <= 1 }
@@ -144,7 +166,13 @@ fn run_import(options: Import) -> u8 {
   }
 
   catalog = read_catalog(options.catalog)
-  run = simulation.run(io.read(options.feed.path()), plan)
+  bytes = io.read(options.feed.path())
+  run = if options.progress is some(file) {
+    carry_on(file, bytes, plan)
+  } else {
+    simulation.run(bytes, plan)
+  }
+
   outcome = run.cluster.conclude(catalog, options.max_removals?.count)
   io.with_stdout(add => {
     if not options.quiet { report.list_changes(outcome.changes, add) }
@@ -174,6 +202,7 @@ fn main() -> u8 {
       cli.Error(problem) => cli.report(problem)
       BadCatalog(bad) =>
         io.report(2, "feedsplit: the catalog's {system.unquoted_line(bad.problem)}")
+      Refusal(refusal) => io.report(2, "feedsplit: {refusal.file}: {refusal.reason}")
       io.Error(reason) => io.report(2, "feedsplit: {reason}")
     }
   }

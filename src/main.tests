@@ -1,5 +1,5 @@
 // These tests run the real main on a simulated machine.
-import server/scenarios { CommandResult, run_command, write_file }
+import server/scenarios { CommandResult, read_file_bytes, run_command, write_file }
 import ./fixtures { listing }
 
 fn with_feed(feed: Str, scene: fn()) {
@@ -283,5 +283,155 @@ test "--max-removals takes only a whole number, 0 or more" with scenarios {
     result = run_command("run catalog feed --max-removals{rest}")
     expect result.exit_code == 2 and result.stdout == ""
     expect result.stderr.contains("--max-removals")
+  })
+}
+
+// Two workers are stopped in the slow second line, whose hotel comes again later.
+const stopping = "--workers 2 --delay 0s --deadline 350ms"
+
+fn slow_feed() -> Text {
+  inn(2) + listing("h1", 250, 20) + inn(3, 175) + inn(6) + inn(1, 300) + inn(5)
+}
+
+fn with_slow_feed(scene: fn()) {
+  scenarios.run(main, autostart: false, files: [("catalog", inns(4)), ("feed", slow_feed())], scene)
+}
+
+test "a stopped import is carried on, and then concluded again with a higher limit" with scenarios {
+  with_slow_feed(() => {
+    added = "add {listing("h6")}add {listing("h5")}change {listing("h1", 300)}"
+    expect run_command("run catalog feed {stopping} --progress p") == CommandResult {
+      exit_code: 1,
+      stdout: added + """
+        worker 1  ########+.......................................................
+        worker 2  ................................+###############################
+        unread    ........+#######################+...............................
+
+        from   to  lines  read by   how it got them
+           0   57      1  worker 1  first share
+          57  217         nobody
+         217  433      3  worker 2  first share, cut mid-line
+
+        273 of 433 bytes and 4 lines imported in 350ms
+        0 splits, 0 rescues, 0 of 15 messages lost
+        2 added, 1 changed, removals withheld: some bytes weren't read
+
+        """,
+    }
+
+    changed = "{added}change {listing("h3", 175)}"
+    options = "--workers 1 --delay 0s --progress p"
+    expect run_command("run catalog feed {options} --max-removals 0") == CommandResult {
+      exit_code: 1,
+      stdout: changed + """
+        earlier   ########+.......................+###############################
+        worker 1  ........+#######################+...............................
+
+        from   to  lines  read by            how it got them
+           0   57      1  worker 1 in run 1  first share
+          57  217      2  worker 1           carried over
+         217  433      3  worker 2 in run 1  first share, cut mid-line
+
+        run 2 began with 273 bytes and 4 lines
+        433 of 433 bytes and 6 lines imported in 600ms
+        0 splits, 0 rescues, 0 of 11 messages lost
+        2 added, 2 changed, removals withheld: 1 absent, over the limit of 0
+
+        """,
+    }
+
+    write_file("renamed", slow_feed())
+    expect run_command("run catalog renamed {options}") == CommandResult {
+      stdout: changed + """
+        remove "h4"
+        earlier   ################################################################
+        worker 1  ................................................................
+
+        from   to  lines  read by            how it got them
+           0   57      1  worker 1 in run 1  first share
+          57  217      2  worker 1 in run 2  carried over
+         217  433      3  worker 2 in run 1  first share, cut mid-line
+
+        run 3 began with 433 bytes and 6 lines
+        433 of 433 bytes and 6 lines imported in 0s
+        0 splits, 0 rescues, 0 of 1 message lost
+        2 added, 2 changed, 1 removed
+
+        """,
+    }
+  })
+}
+
+test "a line that an earlier run didn't understand still withholds removals" with scenarios {
+  with_feed(inn(1) + "oops\n" + inn(2) + inn(5) + listing("h3", 100, 20), () => {
+    write_file("catalog", inns(4))
+    first = run_command("run catalog feed {stopping} --progress p")
+    expect first == run_command("run catalog feed {stopping}")
+    expect first.stdout.contains("162 of 324 bytes and 4 lines imported in 350ms\n")
+    expect run_command("run catalog feed --workers 1 --delay 0s --progress p") == CommandResult {
+      exit_code: 1,
+      stdout: "add {listing("h5")}change {listing("h3", 100, 20)}" + """
+        line 2 wasn't understood: must be JSON, but has a syntax error at byte 0
+        earlier   ################################................................
+        worker 1  ................................################################
+
+        from   to  lines  read by            how it got them
+           0  162      4  worker 1 in run 1  first share
+         162  324      1  worker 1           carried over, cut mid-line
+
+        run 2 began with 162 bytes and 4 lines
+        324 of 324 bytes and 5 lines imported in 600ms
+        0 splits, 0 rescues, 0 of 11 messages lost
+        1 added, 1 changed, removals withheld: some lines weren't understood
+
+        """,
+    }
+  })
+}
+
+test "after a run that read nothing, there's no row for earlier runs" with scenarios {
+  text = each("", inn(1))
+  with_feed(text, () => {
+    _ = run_command("run catalog feed --deadline 0s --progress p")
+    output = run_command("run catalog feed -q --progress p").stdout
+    expect not output.contains("earlier") and not output.contains("first share")
+    expect output.lines().has("run 2 began with 0 bytes and 0 lines")
+  })
+}
+
+test "a progress file that isn't this feed's is refused, and left alone" with scenarios {
+  with_slow_feed(() => {
+    _ = run_command("run catalog feed {stopping} --progress p")
+    write_file("other", slow_feed().replace("175", "176"))
+    write_file("empty", "")
+    write_file("cut", (read_file_bytes("p") else [])[..60])
+    for (feed, file, reason) in [
+      ("other", "p", "was saved for a feed with other bytes"),
+      ("feed", "empty", "is empty"),
+      ("feed", "cut", "is cut short or damaged"),
+      ("feed", "feed", "isn't a progress file"),
+      ("feed", "catalog", "isn't a progress file"),
+    ] {
+      before = read_file_bytes(file)
+      expect run_command("run catalog {feed} --progress {file}")
+        == CommandResult { exit_code: 2, stderr: "feedsplit: {file}: {reason}\n" }
+      expect read_file_bytes(file) == before
+    }
+  })
+}
+
+test "if the progress can't be saved, no results are printed" with scenarios {
+  with_slow_feed(() => {
+    result = run_command("run catalog feed --progress nowhere/p")
+    expect result.exit_code == 2 and result.stdout == "" and result.stderr.contains("nowhere/p")
+  })
+}
+
+test "two commands that share a progress file take turns" with scenarios {
+  with_slow_feed(() => {
+    scenarios.check_concurrent(
+      "run catalog feed {stopping} --progress p",
+      "run catalog feed --progress p",
+    )
   })
 }
