@@ -182,6 +182,15 @@ pub fn compare(
   Changes { added, changed, removed, doubt }
 }
 
+// A hotel that stays keeps its place, and the additions follow in their order.
+pub fn apply(take catalog: Catalog, changes: Changes) -> Catalog {
+  removed = Set.of(changes.removed)
+  catalog.retain((id, _) => not removed.has(id))
+  for hotel in changes.changed { catalog[hotel.id] = hotel }
+  for hotel in changes.added { catalog[hotel.id] = hotel }
+  catalog
+}
+
 // Once all of a file's lines are imported, they say just what the file does.
 pub proof fn lines_speak_for_file(lines: [Line], bytes: List<u8>) {
   require feed.are_lines_of(lines, bytes, 0, bytes.size)

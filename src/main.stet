@@ -1,5 +1,6 @@
 // The command line.
 import cli
+import file_details
 import io
 import system
 import ./changes { Catalog }
@@ -43,6 +44,7 @@ data Import {
   join: List<Offset>,        // add a worker at this time
   deadline: Offset?,         // stop at this time, finished or not
   progress: cli.File?,       // carry on from this file, if it exists, and save the run to it
+  save_catalog: cli.File?,   // write the new catalog to this file, unless removals are withheld
 
   // remove none if more than N are absent (by default a tenth of the catalog, but at least 10)
   max_removals: MaxRemovals?,
@@ -54,6 +56,7 @@ Import is cli.Cli {
   quiet as "-q --quiet",
   max_removals as "--max-removals N",
   progress as "--progress FILE",
+  save_catalog as "--save-catalog FILE",
   crash as "--crash WORKER@TIME",
   isolate as "--isolate WORKER@FROM..UNTIL"
 }
@@ -107,19 +110,41 @@ fn read_catalog(file: cli.File) -> Catalog {
 
 type Refusal { file: cli.File, reason: LogLine }
 
+// Whether two paths lead to one file, or will once it's made. A save follows a link even if there's
+// nothing at its end yet, so this does too.
+fn is_same_place(first: Path, second: Path) -> Bool {
+  if io.is_same_file(first, second) { return true }
+  one = file_details.resolve_link(first)
+  other = file_details.resolve_link(second)
+  io.is_within(one, other) and io.is_within(other, one)
+}
+
+fn refuse_overwriting(options: Import) {
+  file = options.save_catalog else return
+  if io.is_same_file(file.path(), options.feed.path()) {
+    fail Refusal { file, reason: "is the feed, so the catalog can't be saved there" }
+  }
+
+  if options.progress is some(progress) and is_same_place(file.path(), progress.path()) {
+    fail Refusal { file, reason: "is the progress file, so the catalog can't be saved there" }
+  }
+}
+
+fn save_catalog(path: Path, catalog: Catalog) {
+  io.save_with(path, add => report.list_catalog(catalog, add))
+}
+
 // Makes the next run of the import that this file keeps, and saves it there. Commands that share
 // the file take turns, so that none undoes another's work.
-fn carry_on(file: cli.File, bytes: [u8], plan: Plan) -> Simulation {
+fn carry_on(path: Path, bytes: [u8], plan: Plan) -> Simulation {
   var latest: Simulation? = none
-  io.update(file.path(), saved => {
+  io.update(path, saved => {
     history = if saved is some(contents) { progress_file.decode(contents, bytes) } else { none }
     run = simulation.run(bytes, plan, history)
     contents = progress_file.encode(run.cluster.history(), bytes)
     latest = run
     contents
-  }) catch progress_file.Problem(problem) {
-    fail Refusal { file, reason: problem.message }
-  }
+  })
 
   latest else panic("an update that succeeds has called its closure")
 }
@@ -165,10 +190,13 @@ fn run_import(options: Import) -> u8 {
     fail cli.invalid("feedsplit", "--crash and --isolate need a worker that exists")
   }
 
+  refuse_overwriting(options)
   catalog = read_catalog(options.catalog)
   bytes = io.read(options.feed.path())
   run = if options.progress is some(file) {
-    carry_on(file, bytes, plan)
+    carry_on(file.path(), bytes, plan) catch progress_file.Problem(problem) {
+      fail Refusal { file, reason: problem.message }
+    }
   } else {
     simulation.run(bytes, plan)
   }
@@ -179,7 +207,12 @@ fn run_import(options: Import) -> u8 {
     add(report.summarize(run, outcome))
   })
 
-  if outcome.changes.doubt is none { 0 } else { 1 }
+  if outcome.changes.doubt is not none { return 1 }
+  if options.save_catalog is some(file) {
+    save_catalog(file.path(), changes.apply(catalog, outcome.changes))
+  }
+
+  0
 }
 
 fn perform(command: Command) -> u8 {

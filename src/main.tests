@@ -1,5 +1,5 @@
 // These tests run the real main on a simulated machine.
-import server/scenarios { CommandResult, read_file_bytes, run_command, write_file }
+import server/scenarios { CommandResult, read_file, read_file_bytes, run_command, write_file }
 import ./fixtures { listing }
 
 fn with_feed(feed: Str, scene: fn()) {
@@ -297,10 +297,11 @@ fn with_slow_feed(scene: fn()) {
   scenarios.run(main, autostart: false, files: [("catalog", inns(4)), ("feed", slow_feed())], scene)
 }
 
-test "a stopped import is carried on, and then concluded again with a higher limit" with scenarios {
+test "a stopped import is carried on, through to the new catalog" with scenarios {
   with_slow_feed(() => {
+    files = "--progress p --save-catalog catalog"
     added = "add {listing("h6")}add {listing("h5")}change {listing("h1", 300)}"
-    expect run_command("run catalog feed {stopping} --progress p") == CommandResult {
+    expect run_command("run catalog feed {stopping} {files}") == CommandResult {
       exit_code: 1,
       stdout: added + """
         worker 1  ########+.......................................................
@@ -319,8 +320,11 @@ test "a stopped import is carried on, and then concluded again with a higher lim
         """,
     }
 
+    write_file("other", slow_feed().replace("175", "176"))
+    expect run_command("run catalog other {files}").exit_code == 2
+
     changed = "{added}change {listing("h3", 175)}"
-    options = "--workers 1 --delay 0s --progress p"
+    options = "--workers 1 --delay 0s {files}"
     expect run_command("run catalog feed {options} --max-removals 0") == CommandResult {
       exit_code: 1,
       stdout: changed + """
@@ -340,6 +344,7 @@ test "a stopped import is carried on, and then concluded again with a higher lim
         """,
     }
 
+    expect read_file("catalog") == inns(4)
     write_file("renamed", slow_feed())
     expect run_command("run catalog renamed {options}") == CommandResult {
       stdout: changed + """
@@ -356,6 +361,22 @@ test "a stopped import is carried on, and then concluded again with a higher lim
         433 of 433 bytes and 6 lines imported in 0s
         0 splits, 0 rescues, 0 of 1 message lost
         2 added, 2 changed, 1 removed
+
+        """,
+    }
+
+    expect read_file("catalog")
+      == listing("h1", 300) + listing("h2") + listing("h3", 175) + listing("h6") + listing("h5")
+    expect run_command("run catalog feed --workers 1 --delay 0s") == CommandResult {
+      stdout: """
+        worker 1  ################################################################
+
+        from   to  lines  read by   how it got them
+           0  433      6  worker 1  first share
+
+        433 of 433 bytes and 6 lines imported in 600ms
+        0 splits, 0 rescues, 0 of 13 messages lost
+        0 added, 0 changed, 0 removed
 
         """,
     }
@@ -433,5 +454,72 @@ test "two commands that share a progress file take turns" with scenarios {
       "run catalog feed {stopping} --progress p",
       "run catalog feed --progress p",
     )
+  })
+}
+
+test "a saved catalog keeps its order, with each id once, and then has the additions"
+    with scenarios {
+  odd = `z\u2028\n`
+  with_feed(inn(9) + inn(1) + listing(odd) + inn(3, 300) + inn(2) + inn(8) + inn(9, 900), () => {
+    catalog = inn(3) + "\n" + inn(4) + inn(1, 50) + inn(2) + inn(3, 30) + inn(1)
+    write_file("catalog", catalog)
+    command = "run catalog feed {each("", "--quiet")}"
+    expect run_command("{command} --save-catalog new") == run_command(command)
+    expect read_file("catalog") == catalog
+    expect read_file("new")
+      == listing("h3", 300)
+        + listing("h1")
+        + listing("h2")
+        + listing("h9", 900)
+        + listing(odd)
+        + listing("h8")
+  })
+}
+
+test "no catalog is saved if removals are withheld, whatever the reason" with scenarios {
+  (text, options) = each(
+    (inns(2), "--deadline 0s"),
+    (inn(1) + "oops", ""),
+    ("\n", ""),
+    (inn(1), "--max-removals 2"),
+  )
+  with_feed(text, () => {
+    before = read_file("catalog")
+    for file in ["catalog", "new"] {
+      expect run_command("run catalog feed {options} --save-catalog {file}").exit_code == 1
+    }
+
+    expect read_file("catalog") == before and read_file("new") is none
+  })
+}
+
+test "the catalog isn't saved over the feed or the progress file" with scenarios {
+  (options, problem) = each(
+    ("--save-catalog feed", "feed: is the feed"),
+    ("--save-catalog ./feed --progress new", "./feed: is the feed"),
+    ("--save-catalog ./p --progress p", "./p: is the progress file"),
+    ("--save-catalog new --progress new", "new: is the progress file"),
+    ("--save-catalog new --progress ./new", "new: is the progress file"),
+  )
+
+  with_slow_feed(() => {
+    _ = run_command("run catalog feed {stopping} --progress p")
+    before = ["catalog", "feed", "p", "new"].map(name => read_file_bytes(name))
+    expect run_command("run catalog feed {options}") == CommandResult {
+      exit_code: 2,
+      stderr: "feedsplit: {problem}, so the catalog can't be saved there\n",
+    }
+
+    expect ["catalog", "feed", "p", "new"].map(name => read_file_bytes(name)) == before
+  })
+}
+
+test "if the catalog can't be saved, the results and the progress still stand" with scenarios {
+  with_slow_feed(() => {
+    result = run_command("run catalog feed --progress p --save-catalog nowhere/new")
+    expect result.exit_code == 2 and result.stderr.contains("nowhere/new")
+    expect result.stdout == run_command("run catalog feed").stdout
+    expect run_command("run catalog feed --progress p").stdout
+      .contains("run 2 began with 433 bytes")
   })
 }

@@ -102,6 +102,14 @@ fn expected_verdicts(known: [Row], seen: [KnownLine], may_remove: Bool) -> List<
   verdicts.sorted()
 }
 
+// The supply's last line for each id, in the order of each id's first line, the catalog's first.
+fn expected_catalog(known: [Row], seen: [KnownLine]) -> List<Text> {
+  supplied = seen.filter_map(line => if line.meaning is :hotel(row) { some(row) } else { none })
+  var ids = List<Id>()
+  for row in known + supplied { ids.push_unique(row.id) }
+  ids.filter_map(id => supplied.last_where(row => row.id == id)?.to_json())
+}
+
 // Expects a run to have found what one reader would, who had only the lines in `seen`.
 fn expect_outcome(
   run: Simulation,
@@ -121,6 +129,10 @@ fn expect_outcome(
   expect found.sorted() == expected_verdicts(known, seen, doubt is none)
   expect outcome.lines.map(line => (line.start, line.end - line.start, line.entry is :garbled(_)))
     == seen.map(line => (line.start, line.text.size, line.meaning is :garbled))
+  if doubt is none {
+    expect changes.apply(catalog, outcome.changes).values().map(hotel => json.encode(hotel))
+      == expected_catalog(known, seen)
+  }
 }
 
 // Worker 0 may be cut off, but never crashes.

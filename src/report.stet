@@ -2,7 +2,7 @@
 import io
 import json { Json }
 import ./byte_map
-import ./changes { Changes, Doubt }
+import ./changes { Catalog, Changes, Doubt }
 import ./cluster { Outcome }
 import ./feed { Line }
 import ./ledger { Ledger }
@@ -24,6 +24,11 @@ pub fn list_changes(changes: Changes, add: fn([u8]) fails io.Error) {
   for hotel in changes.added { add("add {printable_json(hotel)}\n") }
   for hotel in changes.changed { add("change {printable_json(hotel)}\n") }
   for id in changes.removed { add("remove {printable_json(id)}\n") }
+}
+
+// Each hotel's line has what an `add` line would show.
+pub fn list_catalog(catalog: Catalog, add: fn([u8]) fails io.Error) {
+  for _, hotel in catalog { add("{printable_json(hotel)}\n") }
 }
 
 // Plain JSON leaves in characters that end a line for some readers, or that command a terminal.
