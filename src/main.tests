@@ -523,3 +523,28 @@ test "if the catalog can't be saved, the results and the progress still stand" w
       .contains("run 2 began with 433 bytes")
   })
 }
+
+test "after a kill or a disk fault, each file is old or new, and the import goes on"
+    with scenarios {
+  with_slow_feed(() => {
+    _ = run_command("run catalog feed {stopping} --progress p")
+    old_progress = read_file_bytes("p")
+    write_file("trial", old_progress else [])
+    expect run_command("run catalog feed --progress trial --save-catalog new").exit_code == 0
+
+    command = "run catalog feed --progress p --save-catalog catalog"
+    result = simulate(() => run_command(command))
+    is_progress_saved = read_file_bytes("p") == read_file_bytes("trial")
+    is_catalog_saved = read_file("catalog") == read_file("new")
+    expect is_progress_saved or read_file_bytes("p") == old_progress
+    expect is_catalog_saved or read_file("catalog") == inns(4)
+
+    // The progress is saved first, then the results are printed, and the catalog comes last.
+    expect result.stdout == "" or is_progress_saved
+    expect not is_catalog_saved or result.stdout.ends_with("2 added, 2 changed, 1 removed\n")
+    expect result.exit_code != 0 or is_catalog_saved
+
+    expect run_command(command).exit_code == 0
+    expect read_file("catalog") == read_file("new")
+  })
+}

@@ -27,6 +27,20 @@ mapped=$(tr -d , < out | awk '
 ')
 test "$mapped" = "$(($(wc -c < feed))) $(($(wc -l < feed)))"
 
+# An import that's stopped twice finds the same, and its new catalog has just the feed's lines.
+for stop in '--deadline 20s --loss 30' '--deadline 20s --crash 2@1s'; do
+  code=0
+  "$PROGRAM" run catalog feed -q --workers 50 $stop --progress progress --save-catalog new > out ||
+    code=$?
+  test "$code" = 1
+  test ! -e new
+done
+
+"$PROGRAM" run catalog feed --workers 20 --progress progress --save-catalog new > out
+grep -q '^run 3 began with [1-9]' out
+grep -E '^(add|change|remove) ' out | sort | cmp - expected
+test "$(sort new | cksum)" = "$(sort feed | cksum)"
+
 # A download that was cut off removes nothing.
 head -c 50000000 feed | sed '$s/}$//' > cut
 code=0
