@@ -27,9 +27,14 @@ pub type Cluster {
   claim every id, worker in @workers { worker.id == id and is_worker_sound(@facts(), worker) }
   claim every _, message in @network.in_flight { is_message_sound(@facts(), message) }
 
+  claim every method {
+    @coordinator.ledger.earlier == old @coordinator.ledger.earlier
+  }
+
 spec fn Cluster.facts(self) -> Facts {
   Facts {
     bytes: @bytes,
+    earlier: @coordinator.ledger.earlier,
     tasks: @coordinator.ledger.tasks,
     checkpoints: @store.checkpoints,
     promises: @promises,
@@ -47,6 +52,14 @@ spec fn with_promise(
 
 pub data Outcome { lines: List<Line>, changes: Changes }
 
+// What counts as read by earlier runs is just what this history shows as read.
+pub spec fn Cluster.begins_from(self, history: History?) -> Bool {
+  every byte: Int {
+    @coordinator.ledger.was_read_earlier(byte)
+      == (history is some(past) and past.shows_as_read(byte))
+  }
+}
+
 // With a history, it carries on from there, and there are no first shares.
 pub fn Cluster.new(
   take bytes: List<u8>,
@@ -57,6 +70,7 @@ pub fn Cluster.new(
 ) -> Cluster {
   require share_count >= 1
   require if history is some(past) { past.feed_size == bytes.size }
+  claim result.bytes == old bytes and result.begins_from(history)
 
   ledger = if history is some(past) { Ledger.resume(past) } else { Ledger(bytes.size, share_count) }
   coordinator = Coordinator(ledger, min_tail)
@@ -66,6 +80,9 @@ pub fn Cluster.new(
 
 // Returns the line that the worker has taken up, if any.
 pub fn Cluster.read_next(edit self, worker: WorkerId) -> Line? {
+  // No worker reads a line that an earlier run did, even one whose range has been taken away.
+  claim if result is some(line) { not @coordinator.ledger.was_read_earlier(line.start) }
+
   line = @workers[worker].read_next(@bytes)
   @promises = proof_only(with_promise(@promises, @workers[worker]))
   line
@@ -114,7 +131,15 @@ pub fn Cluster.deliver(edit self, id: MessageId, now: Duration) {
 pub fn Cluster.forget(edit self, id: MessageId) { @network.forget(id) }
 
 // What the map shows, and the next run carries on from.
-pub fn Cluster.history(self) -> History { History.of(@coordinator.ledger) }
+pub fn Cluster.history(self) -> History {
+  claim result.feed_size == @bytes.size
+  claim every byte: Int {
+    result.shows_as_read(byte) == @coordinator.ledger.covers(byte)
+  }
+
+  prove every id in 0..@coordinator.ledger.tasks.size { is_task_sound(@facts(), id) }
+  History.of(@coordinator.ledger)
+}
 
 // The lines that earlier runs imported. They follow from the feed's bytes, so no copy is kept.
 fn Cluster.earlier_lines(self) -> List<Line> {
@@ -210,6 +235,12 @@ pub fn Cluster.conclude(self, catalog: Catalog, max_removals: Size? = none) -> O
   // The lines are in the file's order, whoever read them first.
   claim are_in_order(result.lines)
 
+  // However many runs it took, a finished import finds what one reader of the whole file does.
+  claim if @is_covered() {
+    result.lines == feed.read_all(@bytes)
+      and result.changes == changes.compare(catalog, feed.read_all(@bytes), true, max_removals)
+  }
+
   // Each id's last covered line is an addition if the catalog lacks the id, and a change if it
   // differs from what the catalog has. Nothing else is either, and no id comes twice.
   claim every hotel: Frozen<Hotel> {
@@ -266,7 +297,10 @@ pub fn Cluster.conclude(self, catalog: Catalog, max_removals: Size? = none) -> O
 
   lines = @imported_lines()
   proof {
-    if @is_covered() { changes.lines_speak_for_file(lines, @bytes) }
+    if @is_covered() {
+      changes.lines_speak_for_file(lines, @bytes)
+      feed.has_one_reading(@bytes, lines, feed.read_all(@bytes))
+    }
   }
 
   prove every hotel: Frozen<Hotel> { changes.wins(lines, hotel) == @is_latest(hotel) } by {

@@ -115,3 +115,14 @@ pub proof fn single_copies_differ(lines: [Line], earlier: Int, later: Int) {
   require 0 <= earlier < later < lines.size, copies(lines, lines[later].start) <= 1
   claim lines[earlier].start != lines[later].start
 }
+
+pub proof fn has_one_reading(feed: [u8], some_lines: [Line], others: [Line]) {
+  require are_lines_of(some_lines, feed, 0, feed.size), are_in_order(some_lines)
+  require are_lines_of(others, feed, 0, feed.size), are_in_order(others)
+  claim some_lines == others
+
+  prove every line in some_lines { copies(others, line.start) > 0 and others.has(line) }
+  prove every line in others { copies(some_lines, line.start) > 0 and some_lines.has(line) }
+
+  same_members_sorted(some_lines, others, (a, b) => a.start < b.start)
+}

@@ -18,8 +18,14 @@ pub type History {
   pub readonly feed_size: Size,
   pub readonly stretches: List<Stretch>,
 }
+  claim every stretch in @stretches { stretch.start < stretch.end <= @feed_size }
+
   // Each byte is in exactly one stretch.
   claim every byte in 0..@feed_size { @stretches.count(stretch => includes(stretch, byte)) == 1 }
+
+pub spec fn History.shows_as_read(self, byte: Int) -> Bool {
+  any stretch in @stretches { includes(stretch, byte) and stretch.credit is not none }
+}
 
 // Takes rows that come from outside. Returns none unless they follow each other from the first byte
 // to the last, and were read in runs up to `last_run`, after which there's a number for the next.
@@ -27,7 +33,12 @@ pub fn History.checked(last_run: Size, feed_size: Size, stretches: [Stretch]) ->
   if last_run < 1 or Size.of(last_run + 1) is none { return none }
 
   var at: Size = 0
-  for stretch in stretches {
+  for index, stretch in stretches {
+    invariant every done in stretches[..index] { done.start < done.end <= at }
+    invariant every byte in 0..feed_size {
+      stretches[..index].count(it => includes(it, byte)) == Int(byte < at)
+    }
+
     if stretch.start != at or stretch.end <= at { return none }
     if stretch.credit is some(credit) and not (1 <= credit.run <= last_run) { return none }
     at = stretch.end
@@ -36,13 +47,21 @@ pub fn History.checked(last_run: Size, feed_size: Size, stretches: [Stretch]) ->
   if at == feed_size { History { last_run, feed_size, stretches } } else { none }
 }
 
+spec fn is_credit_for(credit: Credit?, task: Task, ledger: Ledger) -> Bool {
+  Credit { run, worker, source } = credit else return task.reader is none
+  run == ledger.run and task.reader == worker and match (task.origin, source) {
+    (:share, :share) | (:carried_over, :carried_over) => true
+    (:tail(id), :given_by(from)) | (:leftover(id), :rescued_from(from)) =>
+      ledger.tasks.get(id)?.reader == from
+    else => false
+  }
+}
+
 // A stretch is a task's saved bytes, with its reader, or else its unsaved bytes, with nobody.
 spec fn is_part_of(stretch: Stretch, task: Task, ledger: Ledger) -> Bool {
-  (stretch.start == task.start
-      and stretch.end == task.saved
-      and stretch.credit?.worker == task.reader
-      and stretch.credit == credit_for(task, ledger))
-    or stretch == Stretch { start: task.saved, end: task.end, credit: none }
+  Stretch { start, end, credit } = stretch
+  (start == task.start and end == task.saved and is_credit_for(credit, task, ledger))
+    or (start == task.saved and end == task.end and credit is none)
 }
 
 // The earlier runs' stretches as they were, and this run's, all in the feed's order.
@@ -50,6 +69,13 @@ pub fn History.of(ledger: Ledger) -> History {
   claim result.last_run == ledger.run and result.feed_size == ledger.feed_size
   claim every stretch in result.stretches {
     ledger.earlier.has(stretch) or any task in ledger.tasks { is_part_of(stretch, task, ledger) }
+  }
+
+  claim every stretch in ledger.earlier { result.stretches.has(stretch) }
+
+  // It shows as read just what's covered, so long as whatever was saved had a reader.
+  claim if ledger.tasks.all(task => task.saved == task.start or task.reader is not none) {
+    every byte: Int { result.shows_as_read(byte) == ledger.covers(byte) }
   }
 
   var stretches = ledger.earlier

@@ -18,6 +18,11 @@ pub fn Task.is_finished(self) -> Bool { @saved == @end }
 pub spec fn holds(task: Task, byte: Int) -> Bool { task.start <= byte < task.end }
 pub spec fn has_saved(task: Task, byte: Int) -> Bool { task.start <= byte < task.saved }
 
+// No earlier run read any of the bytes `from..to`.
+pub spec fn is_new(earlier: [Stretch], from: Int, to: Int) -> Bool {
+  every stretch in earlier { to <= from or stretch.end <= from or to <= stretch.start }
+}
+
 pub type Ledger {
   pub readonly feed_size: Size,
   pub readonly run: Size = 1,
@@ -37,9 +42,13 @@ pub type Ledger {
       == 1
   }
 
+  claim every task in @tasks { is_new(@earlier, task.start, task.end) }
+
   // Tasks are handed out in the order of their ids.
   claim @assigned_count <= @tasks.size
   claim every id in @assigned_count..@tasks.size { @tasks[id].reader is none }
+
+  claim every method { @run == old @run and @earlier == old @earlier }
 
   // A task keeps its start, its origin and its reader, so the map's credit for it can't move.
   claim every method {
@@ -53,7 +62,7 @@ pub type Ledger {
 // Cuts the feed into equal shares, with no regard for its lines.
 pub fn Ledger.new(feed_size: Size, share_count: Size) -> Ledger {
   require share_count >= 1
-  claim result.feed_size == feed_size
+  claim result.feed_size == feed_size and result.earlier.is_empty()
   claim every task in result.tasks { task.saved == task.start and task.reader is none }
 
   share_size = feed_size.ceil_div(share_count)
@@ -73,14 +82,39 @@ pub fn Ledger.new(feed_size: Size, share_count: Size) -> Ledger {
 
 // Begins the next run, with a task for each stretch that the last one left unread.
 pub fn Ledger.resume(history: History) -> Ledger {
+  claim result.feed_size == history.feed_size and result.run == history.last_run + 1
+  claim result.earlier == history.stretches.filter(stretch => stretch.credit is not none)
+  claim every byte: Int { result.was_read_earlier(byte) == history.shows_as_read(byte) }
+
+  // The tasks are the unread stretches, in their order, and none has been begun.
+  claim result.tasks.map(task => Stretch { start: task.start, end: task.end, credit: none })
+    == history.stretches.filter(stretch => stretch.credit is none)
+  claim every task in result.tasks { task.saved == task.start and task.reader is none }
+
   var earlier = List<Stretch>(), tasks = List<Task>()
-  for stretch in history.stretches {
+  for index, stretch in history.stretches {
+    invariant every byte in 0..history.feed_size {
+      earlier.count(it => includes(it, byte)) + tasks.count(it => holds(it, byte))
+        == history.stretches[..index].count(it => includes(it, byte))
+    }
+
     Stretch { start, end, credit } = stretch
     if credit is none {
       tasks.push(Task { start, saved: start, end, origin: :carried_over })
     } else {
       earlier.push(stretch)
     }
+  }
+
+  // If a task overlapped an earlier run's stretch, the first byte of both would be counted twice.
+  prove every task in tasks {
+    every stretch in earlier {
+      byte = max(task.start, stretch.start)
+      not (holds(task, byte) and includes(stretch, byte))
+    }
+  } by {
+    spec first = max(task.start, stretch.start)
+    prove earlier.count(it => includes(it, first)) + tasks.count(it => holds(it, first)) <= 1
   }
 
   Ledger { feed_size: history.feed_size, run: history.last_run + 1, earlier, tasks }

@@ -4,7 +4,8 @@
 // A worker's end only falls, and a sealed position never moves. So any end that's reported, however
 // late, is one that the store will never pass, and the bytes beyond it are free to give away.
 import ./feed { are_lines_of }
-import ./ledger { Task, TaskId, WorkerId }
+import ./history { Stretch }
+import ./ledger { Task, TaskId, WorkerId, is_new }
 import ./messages { Message }
 import ./store { Checkpoint }
 import ./worker { Worker }
@@ -16,6 +17,7 @@ pub data Promise { imported: Size, end: Size }
 // What an observer of all the nodes would know. A task has a promise once its reader accepts it.
 pub spec data Facts {
   bytes: List<u8>,
+  earlier: List<Stretch>,
   tasks: List<Task>,
   checkpoints: Map<TaskId, Checkpoint>,
   promises: SpecMap<TaskId, Promise>,
@@ -72,6 +74,7 @@ pub spec fn is_worker_sound(facts: Facts, worker: Worker) -> Bool {
         and facts.promises.get(job.task) == Promise { imported: job.imported, end: job.end }
         and facts.tasks[job.task].start <= job.saved <= stored(facts, job.task)
         and are_lines_of(job.unsaved, facts.bytes, job.saved, job.reached)
+        and is_new(facts.earlier, job.reached, job.end)
     } else {
       true
     }
@@ -88,6 +91,7 @@ pub spec fn is_message_sound(facts: Facts, message: Message) -> Bool {
     :sealed(id, saved) => is_news_sound(facts, id, saved, saved)
     :assign(worker, order) => is_read_by(facts, order.task, worker)
       and order.start == facts.tasks[order.task].start
+      and is_new(facts.earlier, order.start, order.end)
       and (facts.promises.has(order.task)
         or is_sealed(facts, order.task)
         or order.end <= facts.tasks[order.task].end)

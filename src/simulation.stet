@@ -71,7 +71,7 @@ fn import_time(line: Line) -> Duration {
 // coordinator has learned how far each got. With a history, it reads only what that left unread.
 pub fn run(take bytes: List<u8>, plan: Plan, history: History? = none) -> Simulation {
   require plan.is_valid()
-  claim result.cluster.bytes == old bytes
+  claim result.cluster.bytes == old bytes and result.cluster.begins_from(history)
 
   var simulation = prepare(bytes, plan, history)
   while simulation.step() {}
@@ -79,6 +79,8 @@ pub fn run(take bytes: List<u8>, plan: Plan, history: History? = none) -> Simula
 }
 
 fn prepare(take bytes: List<u8>, plan: Plan, history: History? = none) -> Simulation {
+  claim result.cluster.bytes == old bytes and result.cluster.begins_from(history)
+
   var simulation = Simulation {
     cluster: Cluster(bytes, plan.total_workers(), plan.workers, plan.min_tail, history),
     plan,
