@@ -41,6 +41,12 @@ pub spec fn count_absent(catalog: Catalog, lines: [Line]) -> Int {
   catalog.keys().count(id => not any line in lines { lists(line, id) })
 }
 
+// The catalog has just these lines' hotels, each as its last line gives it.
+pub spec fn is_catalog_of(catalog: Catalog, lines: [Line]) -> Bool {
+  (every id, hotel in catalog { hotel.id == id })
+    and every hotel: Frozen<Hotel> { (catalog.get(hotel.id) == hotel) == wins(lines, hotel) }
+}
+
 pub fn catalog_of(lines: [Line]) -> Catalog {
   claim every id: Text {
     result.has(id) == any line in lines { lists(line, id) }
@@ -155,6 +161,9 @@ pub fn compare(
     none => is_covered and is_understood and has_hotels and absent_count <= allowed
   }
 
+  // With no doubt, applying the changes leaves just the listed hotels.
+  claim if result.doubt is none { is_catalog_of(apply(catalog, result), lines) }
+
   listed = catalog_of(lines)
   var added = List<Frozen<Hotel>>(), changed = List<Frozen<Hotel>>()
   for id, hotel in listed {
@@ -184,11 +193,30 @@ pub fn compare(
 
 // A hotel that stays keeps its place, and the additions follow in their order.
 pub fn apply(take catalog: Catalog, changes: Changes) -> Catalog {
+  claim every id: Text {
+    if (changes.added + changes.changed).any(hotel => hotel.id == id) {
+      result.get(id) is some(hotel)
+        and hotel.id == id
+        and (changes.added.has(hotel) or changes.changed.has(hotel))
+    } else {
+      result.get(id) == if changes.removed.has(id) { none } else { (old catalog).get(id) }
+    }
+  }
+
   removed = Set.of(changes.removed)
   catalog.retain((id, _) => not removed.has(id))
   for hotel in changes.changed { catalog[hotel.id] = hotel }
   for hotel in changes.added { catalog[hotel.id] = hotel }
   catalog
+}
+
+// Comparing some lines with a catalog of just their hotels finds nothing, whatever the limit.
+pub proof fn same_lines_change_nothing(catalog: Catalog, lines: [Line], max_removals: Size?) {
+  require is_catalog_of(catalog, lines)
+
+  spec found = compare(catalog, lines, true, max_removals)
+  claim found.added.is_empty() and found.changed.is_empty() and found.removed.is_empty()
+  claim found.doubt is not some(:over_limit(_, _))
 }
 
 // Once all of a file's lines are imported, they say just what the file does.

@@ -217,6 +217,14 @@ pub spec fn Cluster.is_latest(self, hotel: Frozen<Hotel>) -> Bool {
   any at in 0..@bytes.size { @is_latest_at(at, hotel) }
 }
 
+// Every byte is covered, and this catalog has just the file's hotels, each as its last line gives
+// it.
+pub spec fn Cluster.is_whole_feed(self, catalog: Catalog) -> Bool {
+  @is_covered()
+    and (every id, hotel in catalog { hotel.id == id })
+    and every hotel: Frozen<Hotel> { (catalog.get(hotel.id) == hotel) == @is_latest(hotel) }
+}
+
 // How many of the catalog's hotels are on no line of the file.
 pub spec fn Cluster.count_absent(self, catalog: Catalog) -> Int {
   catalog.keys().count(id => not feed.lists(@bytes, id))
@@ -294,6 +302,9 @@ pub fn Cluster.conclude(self, catalog: Catalog, max_removals: Size? = none) -> O
     result.changes.removed.count_of(id)
       == Int(result.changes.doubt is none and catalog.has(id) and not feed.lists(@bytes, id))
   }
+
+  // With no doubt, applying the changes to the catalog leaves just the file's hotels.
+  claim if result.changes.doubt is none { @is_whole_feed(changes.apply(catalog, result.changes)) }
 
   lines = @imported_lines()
   proof {

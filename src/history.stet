@@ -30,6 +30,12 @@ pub spec fn History.shows_as_read(self, byte: Int) -> Bool {
 // Takes rows that come from outside. Returns none unless they follow each other from the first byte
 // to the last, and were read in runs up to `last_run`, after which there's a number for the next.
 pub fn History.checked(last_run: Size, feed_size: Size, stretches: [Stretch]) -> History? {
+  claim if result is some(history) {
+    history.last_run == last_run
+      and history.feed_size == feed_size
+      and history.stretches == stretches
+  }
+
   if last_run < 1 or Size.of(last_run + 1) is none { return none }
 
   var at: Size = 0

@@ -137,8 +137,25 @@ fn save_catalog(path: Path, catalog: Catalog) {
 // Makes the next run of the import that this file keeps, and saves it there. Commands that share
 // the file take turns, so that none undoes another's work.
 fn carry_on(path: Path, bytes: [u8], plan: Plan) -> Simulation {
+  claim if succeeds { io.update(path, _, _, _) returned _ }
+
+  // What's saved is the run's own map.
+  claim before progress_file.encode(history, fed) {
+    fed == bytes and last simulation.run returned run and history == run.cluster.history()
+  }
+
   var latest: Simulation? = none
   io.update(path, saved => {
+    // The run begins from what the file holds for these same bytes, or afresh if there's no file.
+    claim before simulation.run(imported, _, past) {
+      imported == bytes
+        and if saved is some(file) {
+          last progress_file.decode(file, bytes) returned found and past == found
+        } else {
+          past is none
+        }
+    }
+
     history = if saved is some(contents) { progress_file.decode(contents, bytes) } else { none }
     run = simulation.run(bytes, plan, history)
     contents = progress_file.encode(run.cluster.history(), bytes)
@@ -185,6 +202,28 @@ fn run_import(options: Import) -> u8 {
 
   claim if succeeds { report.list_changes.calls.size == Int(not options.quiet) }
 
+  // A catalog is saved only after the results are printed, and only if removals weren't withheld.
+  // It has just the feed's hotels, and goes where it was asked for, once that has been checked.
+  claim before save_catalog(path, saved) {
+    io.with_stdout returned _
+      and last Cluster.conclude returned outcome
+      and outcome.changes.doubt is none
+      and last simulation.run returned run
+      and run.cluster.is_whole_feed(saved)
+      and options.save_catalog is some(file)
+      and path == file.path()
+      and refuse_overwriting(options) returned _
+  }
+
+  claim if succeeds {
+    save_catalog.calls.size == Int(result == 0 and options.save_catalog is not none)
+  }
+
+  // With --progress, nothing is printed until that's saved. A refusal comes before either.
+  claim before io.with_stdout(_) { options.progress is none or carry_on returned _ }
+  claim if fails Refusal(_) { io.with_stdout never called and not io.update returned _ }
+  claim if options.progress is none { carry_on never called }
+
   plan = options.plan()
   if not plan.is_valid() {
     fail cli.invalid("feedsplit", "--crash and --isolate need a worker that exists")
@@ -226,6 +265,7 @@ fn perform(command: Command) -> u8 {
 }
 
 fn main() -> u8 {
+  claim never uses files except [files.read, carry_on, save_catalog]
   claim after cli.read<Command> returned :run(options) { run_import(options) called }
   claim every run_import returned code { result == code }
   claim if run_import failed { result == 2 }

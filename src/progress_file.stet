@@ -46,3 +46,14 @@ fn contents_of(file: [u8]) -> Contents {
 
   bytes.try_decode<Contents>(file[heading.size..body_size]) else fail Problem.damaged
 }
+
+// A file is accepted only for a feed with the same digest, and then gives the rows that were saved.
+// This is here to be proved, and nothing calls it.
+pub fn reads_back(history: History, saved_for: [u8], feed: [u8]) -> Bool {
+  claim if succeeds { result }
+
+  found = decode(encode(history, saved_for), feed)
+  sha256(saved_for) == sha256(feed)
+    and found.last_run == history.last_run
+    and found.stretches == history.stretches
+}
