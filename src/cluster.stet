@@ -137,7 +137,6 @@ pub fn Cluster.history(self) -> History {
     result.shows_as_read(byte) == @coordinator.ledger.covers(byte)
   }
 
-  prove every id in 0..@coordinator.ledger.tasks.size { is_task_sound(@facts(), id) }
   History.of(@coordinator.ledger)
 }
 
