@@ -56,7 +56,10 @@ None.
 - Every run that saves its progress takes a number, even one that reads nothing.
 - An earlier run's row keeps its words, so "given by worker 3" there means that run's worker 3.
 - `--save-catalog` is refused for the feed or the progress file before anything is imported, even
-  if the progress file doesn't exist yet.
+  if the progress file doesn't exist yet. A hard or symbolic link to either counts as that file.
+- Commands that share a progress file take turns: the second waits, and then carries on.
+- If the results can't be printed, or the pipe is closed, no catalog is saved. If the catalog can't
+  be saved, the results and the progress stand, and the exit code is 2.
 - So that a run ends in reasonable time, it starts with at most 1,000 workers, loses at most 90% of
   messages, delays each by at most 10 s (a repeat by as much again), and schedules faults, joins
   and the deadline within 24 hours.

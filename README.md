@@ -2,7 +2,8 @@
 
 Simulated workers share the import of one large hotel feed. When some run out of work, the busy
 ones give away their unread tails. The command prints the additions, changes and removals for a
-catalog, and a map of who read which bytes. It changes no files.
+catalog, and a map of who read which bytes. It changes no files, unless you ask it to keep its
+progress or to save the new catalog.
 
     stet build -o tmp/feedsplit && cd tmp
     ./feedsplit sample catalog > catalog.jsonl
@@ -42,10 +43,55 @@ The catalog and the feed both have one hotel on each line, and one without `phot
     {"id":"h1","name":"Old Lodge","city":"Oslo","price_cents":9900,"photos":["1.jpg"]}
 
 The exit code is 0 for a full import, 1 if removals were withheld, and 2 for a bad option, a file
-that can't be read, a garbled catalog or results that can't be written. It's 141 for a closed pipe.
+that's refused or can't be read or written, a garbled catalog or results that can't be written. It's
+141 for a closed pipe.
 
 Both files are held in memory: two million hotels (180 MB in each file) take about 4 seconds
 and 1.3 GB. Idle workers take time too: with 1,000, about 2 seconds for each 100 simulated ones.
+
+## Carrying on a stopped import, through to the new catalog
+`--progress FILE` keeps what has been read, and `--save-catalog FILE` writes the catalog with the
+results applied. Each also works alone. Here a deadline stops the first run, which exits with 1 and
+leaves the catalog as it was. The second reads the rest, and replaces the catalog.
+
+    ./feedsplit run catalog.jsonl feed.jsonl --workers 2 --quiet --deadline 1s \
+      --progress import.progress --save-catalog catalog.jsonl
+    ./feedsplit run catalog.jsonl feed.jsonl --workers 2 --quiet \
+      --progress import.progress --save-catalog catalog.jsonl
+
+```text
+earlier   ####################+...........#######################+........
+worker 1  ....................+##+........................................
+worker 2  .......................+########.......................+########
+
+   from       to  lines  read by            how it got them
+      0   56,302    661  worker 1 in run 1  first share
+ 56,302   62,991     53  worker 1           carried over
+ 62,991   64,505     13  worker 2           given by worker 1, cut mid-line
+ 64,505   71,821     70  worker 2           given by worker 1, cut mid-line
+ 71,821   86,796    175  worker 2           given by worker 1, cut mid-line
+ 86,796  150,032    734  worker 2 in run 1  first share, cut mid-line
+150,032  173,592    273  worker 2           carried over
+
+run 2 began with 119,538 bytes and 1,395 lines
+173,592 of 173,592 bytes and 1,979 lines imported in 5.9s
+3 splits, 0 rescues, 0 of 320 messages lost
+20 added, 24 changed, 21 removed
+```
+
+Each run has its own clock, options and workers. Its results come from all the runs' lines, with the
+catalog and the limit that it's given, so raising `--max-removals` needs no second reading by the
+workers. The totals of bytes and lines count all the runs, and the others only this one.
+
+**When the next feed comes, delete the progress file, or name a new one.** It belongs to the feed's
+bytes, and not its name. It's refused if any byte of the feed differs, as after a garbled line is
+mended, or if it's empty, cut short, damaged or some other file. A refusal prints no results,
+changes no file and exits with 2. The program never deletes the file, even when the import is done.
+
+The progress is saved when a run ends, before it prints, so a program that's killed sooner loses
+that run's work. The catalog is saved last, and only if removals weren't withheld. Its hotels keep
+their order, and the additions follow. It may replace the old catalog, but not the feed or the
+progress file. Each file is replaced whole or not at all.
 
 ## When removals are withheld
 Nothing is removed if some bytes weren't read, some lines weren't understood or the feed lists no
@@ -80,17 +126,25 @@ A line belongs to the byte range that holds its first byte, so a cut can fall an
 
 src/cluster.stet wires them to the network, and src/simulation.stet adds time and faults.
 
+A progress file (src/progress_file.stet) holds the last map's rows and the feed's SHA-256, but no
+lines. A later run gets the earlier runs' lines back from the feed, which takes no simulated time.
+
 ## What's proved
-These hold for any feed and any number of workers, whichever of them crash or stall, and however
-messages are lost, repeated, delayed or reordered. src/safety.stet has the argument.
+These hold for any feed and any number of runs and workers, whichever of them crash or stall, and
+however messages are lost, repeated, delayed or reordered. src/safety.stet has the argument.
 
 - Each line that starts in the covered bytes is imported once and whole, and no other line is. The
   imported lines are in the file's order.
 - A worker never gives away a line that it has committed, sent or begun. It gives just the tail that
   it was asked for, or nothing.
-- Each byte is in exactly one range of the map, and counts as covered only if the store has the line
-  that starts there, if there is one. A covered range has one reader, who never changes, and no
-  other worker commits lines for it.
+- Each byte is in exactly one range of the map, and counts as covered only if an earlier run read it
+  or the store has the line that starts there, if there is one. A covered range has one reader, who
+  never changes, and no other worker commits lines for it.
+- A run's map shows as read just the covered bytes. A run that's given a map takes just those as
+  read, and makes one range of each unread row. No worker reads a line that the map showed as read.
+- Once every byte is covered, the lines and the results are those of one reader of the whole file.
+- A progress file, as it was saved, is accepted only for a feed with the same SHA-256, and then
+  gives back the same rows.
 - The last covered line with an id is an addition if the catalog lacks that id, and a change if it
   differs from the catalog's hotel in any field. Nothing else is either, and no id comes twice.
 - No hotel is removed until every byte is covered and every line of the file is understood. Then
@@ -105,6 +159,10 @@ messages are lost, repeated, delayed or reordered. src/safety.stet has the argum
 - The catalog has just the ids that its file lists, and one with a garbled line is never accepted.
 - The command compares the run with that catalog, and passes the results on to be listed, once and
   unchanged, unless `--quiet` is given.
+- The catalog that's passed on to be saved has just the feed's hotels, each as its last line gives
+  it. Comparing the feed with those hotels finds no addition, change or removal.
+- The progress is saved before any result is printed. The catalog is saved only after they're
+  printed, and only if removals weren't withheld. A refusal does none of the three.
 
 The proofs are about the results before they're printed, and about calls that return. They don't
 rule out a panic, or running out of memory. They take the JSON reader's word for what a line says.
@@ -113,11 +171,17 @@ rule out a panic, or running out of memory. They take the JSON reader's word for
 - That an import finishes while one worker lives, and that splitting makes it faster.
 - Reading a line's JSON, and so which lines count as understood.
 - Whole imports. Generated runs with faults are compared with a plain model (src/model.tests),
-  including runs that hit a deadline or lose every worker. An import of a million hotels is compared
-  with awk.
+  including runs that hit a deadline or lose every worker, and those that carry on from them. An
+  import of a million hotels is compared with awk, both unbroken and stopped twice.
 - The printed map. In generated runs with faults, its picture, its rows' readers, line counts and
   sources, and its totals are compared with what a witness of the messages and the store saw
   (src/report.tests). That also checks that only a deadline leaves saved lines off the map.
+- That a run's own progress file is accepted by the next, with its rows in the feed's order, and that
+  one that's cut short, damaged or some other file is refused.
+- That two commands which share a progress file take turns.
+- The saved catalog's order, and that its lines read back as the same hotels.
+- Telling that `--save-catalog` names the feed or the progress file, through links too.
+- That a kill, a power loss or a failing disk leaves each file old or new, and the import can go on.
 - That the simulator's faults happen as asked, that it counts lost messages truly, and that each
   option reaches it.
 - Reading the number after `--max-removals`, and the wording of each reason for withholding.
@@ -127,5 +191,6 @@ rule out a panic, or running out of memory. They take the JSON reader's word for
 - The printed lines: that they read back as the same hotels, and that no character can forge one.
 
 ## What's checked as it runs
-Options are checked against their limits. An index, a sum or a `require` that the compiler hasn't
-proved safe is checked each time, and a failure there stops the program with exit code 101.
+Options are checked against their limits, and a progress file's rows must follow each other from the
+feed's first byte to its last. An index, a sum or a `require` that the compiler hasn't proved safe
+is checked each time, and a failure there stops the program with exit code 101.
