@@ -176,8 +176,8 @@ rule out a panic, or running out of memory. They take the JSON reader's word for
 - The printed map. In generated runs with faults, its picture, its rows' readers, line counts and
   sources, and its totals are compared with what a witness of the messages and the store saw
   (src/report.tests). That also checks that only a deadline leaves saved lines off the map.
-- That a run's own progress file is accepted by the next, with its rows in the feed's order, and that
-  one that's cut short, damaged or some other file is refused.
+- That a run's own progress file is accepted by the next, with its rows in the feed's order, and
+  that one that's cut short, damaged or some other file is refused.
 - That two commands which share a progress file take turns.
 - The saved catalog's order, and that its lines read back as the same hotels.
 - Telling that `--save-catalog` names the feed or the progress file, through links too.
