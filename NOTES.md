@@ -1,34 +1,46 @@
 # Notes
 
 ## Open questions
-None.
+- **What should `--city` show for a hotel that the feed moves to another city?** Comparing only the
+  old city's hotels, as the ticket says, would remove it, which rule 4 forbids. So its old city's
+  run shows nothing for it, and leaves it as it is. Its new city's run shows an `add`, as the ticket
+  says, though the catalog has that id elsewhere. Would a `change` suit the lines' readers better?
 
 ## Rules that must always hold
 1. Every line is imported once, and whole, even when a split falls inside it.
 2. A worker never gives away a line that it has already committed.
 3. No hotel is removed as absent until the runs together have covered every byte of this same feed,
    and understood every line.
-4. A hotel that the feed lists is never removed.
+4. A hotel that the feed lists, in whatever city, is never removed or counted as absent.
 5. The map is true: each byte is in one range, and shows as read only if its lines were saved, by
    the worker that it names.
 6. While one worker lives and some messages get through, the import finishes, with the same
    additions, changes and removals as one reader would find alone.
-7. The additions and changes are just those of each id's last covered line.
+7. The additions and changes are just those of each id's last covered line. With `--city`, they're
+   those of such lines in that city, compared with the catalog's hotels in that city.
 8. An import exits with 0 only if removals weren't withheld. A reason for withholding is true, and
    so are its numbers.
 9. An import never removes more hotels than the limit, and removes all of the absent ones or none.
 10. When every byte is covered, every line understood, some hotel listed and the limit not passed,
-    every absent hotel is removed, and the exit code is 0.
+    every absent hotel is removed, and the exit code is 0. With `--city`, the listed hotel, the
+    limit and the absent hotels are that city's.
 11. However often an import is stopped and carried on, rule 1 holds, no worker rereads a line that
     an earlier map showed as read, and the finished result is that of one unbroken run.
-12. A saved catalog holds just the feed's hotels, each as its last line gives it, so importing that
-    feed again changes nothing. It's saved last, and only if removals weren't withheld.
+12. A saved catalog holds just the feed's hotels, each as its last line gives it. With `--city`, it's
+    the whole catalog with just that city's results applied. Either way, the same import then
+    changes nothing. It's saved last, and only if removals weren't withheld.
 13. A refusal prints no results and changes no file. Each file is replaced whole or not at all, even
     if the program is killed.
+14. With `--city`, a hotel that neither the catalog nor the feed has in that city is never added,
+    changed or removed. What's read, the map and the progress file don't depend on the city.
 
 ## Other rules
 - A feed with no hotels removes nothing.
 - Of two lines with one id, the later in the file wins, whoever read it first.
+- A hotel's city is the one on its id's last line, in the feed as in the catalog.
+- `--city` doesn't trim or normalize its name, and `--city ""` means the hotels whose city is empty.
+- A hotel that moves to the named city keeps its place in the saved catalog, with its new details.
+  Until then it counts toward its old city's default limit on removals.
 - Additions and changes don't wait for the whole file.
 - A line describes the whole hotel, so one without `photos` has none, whatever the catalog had.
 - Only workers crash. The coordinator and the store don't, and the feed doesn't change meanwhile.
@@ -39,7 +51,7 @@ None.
 - Only LF ends a line. A CR before it, or a byte-order mark before a hotel, is skipped.
 - Controls, Unicode line breaks and direction marks in a hotel are printed as JSON escapes.
 - Only one reason is given for withholding removals: unread bytes first, then garbled lines, then a
-  feed with no hotels, then more absent hotels than the limit.
+  feed with no hotels (or none in the named city), then more absent hotels than the limit.
 - `--max-removals` is written in digits alone, with no sign or commas, and may be of any size.
 - A line takes 1 ms to import, and 20 ms more for each photo.
 - Workers report and commit every 100 ms, and pause at 1,000 unconfirmed lines.
@@ -58,6 +70,7 @@ None.
 - `--save-catalog` is refused for the feed or the progress file before anything is imported, even
   if the progress file doesn't exist yet. A hard or symbolic link to either counts as that file.
 - Commands that share a progress file take turns: the second waits, and then carries on.
+- Commands with `--city` that save a catalog over itself take turns too, so none undoes another's.
 - If the results can't be printed, or the pipe is closed, no catalog is saved. If the catalog can't
   be saved, the results and the progress stand, and the exit code is 2.
 - So that a run ends in reasonable time, it starts with at most 1,000 workers, loses at most 90% of
