@@ -9,6 +9,7 @@ pub type Doubt =
   | unread_bytes
   | garbled_lines
   | no_hotels
+  | no_hotels_in_city
   | over_limit(absent_count: Size, limit: Size)  // The feed may have been cut between lines.
 
 pub data Changes {
@@ -64,8 +65,11 @@ pub fn catalog_of(lines: [Line]) -> Catalog {
   catalog
 }
 
+// With no city named, an import is about every hotel.
+pub fn is_in(hotel: Frozen<Hotel>, city: Text?) -> Bool { city is none or city == hotel.city }
+
 // The most hotels that one import may remove. `max_removals` is the user's choice, if any.
-pub fn removal_limit(catalog: Catalog, max_removals: Size?) -> Size {
+pub fn removal_limit(catalog: Catalog, max_removals: Size?, city: Text?) -> Size {
   claim if max_removals is some(chosen) { result == chosen }
 
   // By default it allows any count up to 10 or up to a tenth of the catalog, and no other.
@@ -75,32 +79,39 @@ pub fn removal_limit(catalog: Catalog, max_removals: Size?) -> Size {
     }
   }
 
-  max_removals else max(catalog.size / 10, 10)
+  max_removals else max(catalog.count((_, hotel) => is_in(hotel, city)) / 10, 10)
 }
 
-fn find_absent(catalog: Catalog, listed: Catalog) -> List<Text> {
+// `listed` has every city's hotels, since one that has moved to another city isn't absent.
+fn find_absent(catalog: Catalog, listed: Catalog, city: Text?) -> List<Text> {
   claim every id: Text {
     result.count_of(id) == Int(catalog.has(id) and not listed.has(id))
   }
 
   claim result.size == catalog.keys().count(id => not listed.has(id))
 
-  catalog.filter_map((id, _) => if listed.has(id) { none } else { id })
+  catalog.filter_map((id, hotel) => if is_in(hotel, city) and not listed.has(id) {
+    id
+  } else {
+    none
+  })
 }
 
-fn find_doubt(lines: [Line], is_covered: Bool) -> Doubt? {
+fn find_doubt(lines: [Line], is_covered: Bool, listed: Catalog, city: Text?) -> Doubt? {
   if not is_covered { return :unread_bytes }
   if lines.any(line => line.entry is :garbled(_)) { return :garbled_lines }
-  if not lines.any(line => line.entry is :hotel(_)) { return :no_hotels }
-  none
+  if listed.any((_, hotel) => is_in(hotel, city)) { return none }
+  if city is none { :no_hotels } else { :no_hotels_in_city }
 }
 
-// `lines` are in the feed's order, and `is_covered` says that they're all of its lines.
+// `lines` are in the feed's order, and `is_covered` says that they're all of its lines. With a
+// `city`, only the hotels in that city are compared.
 pub fn compare(
   catalog: Catalog,
   lines: [Line],
   is_covered: Bool,
   max_removals: Size? = none,
+  city: Text? = none,
 ) -> Changes {
   // Each id's last line is an addition if the catalog lacks the id, and a change if it differs from
   // what the catalog has. Nothing else is either, whatever the doubt.
@@ -129,7 +140,7 @@ pub fn compare(
 
   // All of the absent hotels go or none do, and never more than the limit.
   spec absent_count = count_absent(catalog, lines)
-  spec allowed = removal_limit(catalog, max_removals)
+  spec allowed = removal_limit(catalog, max_removals, city)
   claim result.removed.is_empty() or result.removed.size == absent_count
   claim result.removed.size <= allowed
 
@@ -151,7 +162,7 @@ pub fn compare(
   claim match result.doubt {
     some(:unread_bytes) => not is_covered
     some(:garbled_lines) => is_covered and not is_understood
-    some(:no_hotels) => is_covered and is_understood and not has_hotels
+    some(:no_hotels | :no_hotels_in_city) => is_covered and is_understood and not has_hotels
     some(:over_limit(count, limit)) => is_covered
       and is_understood
       and has_hotels
@@ -174,15 +185,16 @@ pub fn compare(
         and changed.has(seen) == (is_done and catalog.get(seen.id) is some(known) and known != seen)
     }
 
+    if not is_in(hotel, city) { continue }
     match catalog.get(id) {
-      none => added.push(hotel)
-      some(known) => if known != hotel { changed.push(hotel) }
+      some(known) if is_in(known, city) => if known != hotel { changed.push(hotel) }
+      else => added.push(hotel)
     }
   }
 
-  var doubt = find_doubt(lines, is_covered)
-  var removed = if doubt is none { find_absent(catalog, listed) } else { [] }
-  limit = removal_limit(catalog, max_removals)
+  var doubt = find_doubt(lines, is_covered, listed, city)
+  var removed = if doubt is none { find_absent(catalog, listed, city) } else { [] }
+  limit = removal_limit(catalog, max_removals, city)
   if removed.size > limit {
     doubt = :over_limit(removed.size, limit)
     removed.clear()
@@ -191,7 +203,8 @@ pub fn compare(
   Changes { added, changed, removed, doubt }
 }
 
-// A hotel that stays keeps its place, and the additions follow in their order.
+// A hotel that stays keeps its place, even if it's added to another city. The other additions
+// follow in their order.
 pub fn apply(take catalog: Catalog, changes: Changes) -> Catalog {
   claim every id: Text {
     if (changes.added + changes.changed).any(hotel => hotel.id == id) {

@@ -1,5 +1,5 @@
 import ./feed
-import ./fixtures { listing }
+import ./fixtures { in_city, listing }
 
 fn compare_with(text: Str, is_covered: Bool = true) -> Changes {
   catalog = catalog_of(feed.read_all(listing("a") + listing("b") + listing("c")))
@@ -76,4 +76,47 @@ test "a repeated id shows its earlier line if the later one is garbled" {
   changes = compare_with(listing("a", 200) + listing("a")[..30])
   expect changes.changed.map(hotel => hotel.price_cents) == [200]
   expect changes.doubt == :garbled_lines
+}
+
+fn compare_city(city: Text, known: Str, text: Str, max_removals: Size? = none) -> Changes {
+  compare(catalog_of(feed.read_all(known)), feed.read_all(text), true, max_removals, city)
+}
+
+fn no_changes(doubt: Doubt? = none) -> Changes {
+  Changes { added: [], changed: [], removed: [], doubt }
+}
+
+test "a hotel that moves isn't absent from its old city, and is added to its new one" {
+  known = listing("a") + listing("b")
+  text = listing("a") + in_city("Lima", listing("b"))
+  expect compare_city("Oslo", known, text, max_removals: 0) == no_changes()
+
+  arrived = compare_city("Lima", known, text)
+  expect ids(arrived.added) == "b" and arrived.changed.is_empty() and arrived.removed.is_empty()
+}
+
+test "a repeated id is in the city of its last line" {
+  twice = listing("a", 200) + in_city("Lima", listing("a"))
+  expect compare_city("Oslo", listing("b"), twice + listing("b")) == no_changes()
+  expect compare_city("Oslo", twice + listing("b"), listing("b")) == no_changes()
+  expect compare_city("Oslo", listing("b"), twice) == no_changes(:no_hotels_in_city)
+}
+
+test "a city's name has to match exactly" {
+  text = in_city(`Z\u00fcrich`, listing("a"))
+  expect ids(compare_city("Zürich", "", text).added) == "a"
+
+  other = each("zürich", "Zurich", "Zürich ", "Zür", "Zu\u{308}rich", `Z\u00fcrich`, "")
+  expect compare_city(other, "", text) == no_changes(:no_hotels_in_city)
+}
+
+test "a city's default limit is a tenth of the catalog's hotels there, even those that move" {
+  elsewhere = in_city("Lima", List.filled_by(200, n => listing("l{n}")).join(""))
+  catalog = catalog_of(numbered(119) + feed.read_all(listing("moved") + elsewhere))
+  moved = feed.read_all(in_city("Lima", listing("moved")))
+
+  within = compare(catalog, numbered(107) + moved, is_covered: true, city: "Oslo")
+  expect within.removed.size == 12 and within.doubt is none
+  expect compare(catalog, numbered(106) + moved, is_covered: true, city: "Oslo")
+    == no_changes(:over_limit(13, 12))
 }

@@ -230,7 +230,12 @@ pub spec fn Cluster.count_absent(self, catalog: Catalog) -> Int {
 }
 
 // Says how the catalog should change, if the import stops here.
-pub fn Cluster.conclude(self, catalog: Catalog, max_removals: Size? = none) -> Outcome {
+pub fn Cluster.conclude(
+  self,
+  catalog: Catalog,
+  max_removals: Size? = none,
+  city: Text? = none,
+) -> Outcome {
   // Each line is imported once if its first byte is covered, and otherwise not at all.
   claim every at: Int {
     copies(result.lines, at) == Int(starts_line(@bytes, at) and @coordinator.ledger.covers(at))
@@ -286,11 +291,12 @@ pub fn Cluster.conclude(self, catalog: Catalog, max_removals: Size? = none) -> O
 
   // A doubt is true of the file and of what was covered, and there's one whenever there should be.
   spec is_whole = @is_covered() and feed.is_understood(@bytes) and feed.has_hotels(@bytes)
-  spec allowed = changes.removal_limit(catalog, max_removals)
+  spec allowed = changes.removal_limit(catalog, max_removals, city)
   claim match result.changes.doubt {
     some(:unread_bytes) => not @is_covered()
     some(:garbled_lines) => @is_covered() and not feed.is_understood(@bytes)
-    some(:no_hotels) => @is_covered() and feed.is_understood(@bytes) and not feed.has_hotels(@bytes)
+    some(:no_hotels | :no_hotels_in_city) =>
+      @is_covered() and feed.is_understood(@bytes) and not feed.has_hotels(@bytes)
     some(:over_limit(count, limit)) =>
       is_whole and count == @count_absent(catalog) and limit == allowed and count > limit
     none => is_whole and @count_absent(catalog) <= allowed
@@ -317,7 +323,7 @@ pub fn Cluster.conclude(self, catalog: Catalog, max_removals: Size? = none) -> O
     latest_line_wins(self, lines, hotel)
   }
 
-  found = changes.compare(catalog, lines, @coordinator.ledger.is_complete(), max_removals)
+  found = changes.compare(catalog, lines, @coordinator.ledger.is_complete(), max_removals, city)
   Outcome { lines, changes: found }
 }
 

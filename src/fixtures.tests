@@ -8,3 +8,6 @@ pub fn listing(id: Str, price_cents: Int = 100, photo_count: Size = 0) -> Text {
 
     """
 }
+
+// The same lines, with their hotels in another city.
+pub fn in_city(city: Str, lines: Str) -> Text { lines.replace("Oslo", city) }

@@ -183,7 +183,7 @@ fn run_import(options: Import) -> u8 {
           and feed.is_understood(bytes)
           and feed.has_hotels(bytes)
           and run.cluster.count_absent(catalog)
-            <= changes.removal_limit(catalog, options.max_removals?.count))
+            <= changes.removal_limit(catalog, options.max_removals?.count, none))
   }
 
   // It's that run which is compared, and with the catalog and the limit that were named.

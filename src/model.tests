@@ -1,7 +1,7 @@
 // Compares whole simulated imports with a plain model, which calls none of the code.
 import json
 import random
-import ./changes { Doubt }
+import ./changes { Changes, Doubt }
 import ./faults { Crash, Isolation }
 import ./feed
 import ./history { History }
@@ -15,6 +15,7 @@ table Version  | title: Str | city: Str | price: Int | photo: Str | photo_count:
   plain        | "Inn"      | "Oslo"    | 100        | "p"        | 0
   renamed      | "Château"  | "Oslo"    | 100        | "p"        | 0
   dear         | "Inn"      | "Oslo"    | 200        | "p"        | 0
+  moved        | "Inn"      | "Zürich"  | 100        | "p"        | 0
   slow         | "Inn"      | "Oslo"    | 100        | "p"        | 30
   slow_dear    | "Inn"      | "Oslo"    | 200        | "p"        | 30
   slow_moved   | "Inn"      | "Zürich"  | 100        | "p"        | 30
@@ -73,26 +74,45 @@ fn Supply.lines(self) -> List<KnownLine> {
 
 pub fn Supply.to_bytes(self) -> List<u8> { @lines().map(line => line.text).join("").into_bytes() }
 
-fn expected_doubt(known: [Row], seen: [KnownLine], is_covered: Bool, limit: Size) -> Doubt? {
+// This id's last row, unless a city is named and that row is in another.
+fn latest(rows: [Row], id: Id, city: Text? = none) -> Row? {
+  row = try rows.last_where(row => row.id == id)
+  if city is some(name) and name != row.version.city { none } else { row }
+}
+
+fn rows_of(seen: [KnownLine]) -> List<Row> {
+  seen.filter_map(line => if line.meaning is :hotel(row) { some(row) } else { none })
+}
+
+fn is_absent(known: [Row], supplied: [Row], id: Id, city: Text?) -> Bool {
+  latest(known, id, city) is not none and not supplied.any(row => row.id == id)
+}
+
+fn expected_doubt(
+  known: [Row],
+  seen: [KnownLine],
+  is_covered: Bool,
+  limit: Size,
+  city: Text?,
+) -> Doubt? {
   if not is_covered { return :unread_bytes }
   if seen.any(line => line.meaning is :garbled) { return :garbled_lines }
-  if seen.all(line => line.meaning is :blank) { return :no_hotels }
-  absent = Id.all.filter(id => {
-    known.any(row => row.id == id)
-      and not seen.any(line => line.meaning is :hotel(row) and row.id == id)
-  })
-
+  supplied = rows_of(seen)
+  if city is none and supplied.is_empty() { return :no_hotels }
+  if Id.all.all(id => latest(supplied, id, city) is none) { return :no_hotels_in_city }
+  absent = Id.all.filter(id => is_absent(known, supplied, id, city))
   if absent.size > limit { :over_limit(absent.size, limit) } else { none }
 }
 
-fn expected_verdicts(known: [Row], seen: [KnownLine], may_remove: Bool) -> List<Text> {
-  supplied = seen.filter_map(line => if line.meaning is :hotel(row) { some(row) } else { none })
+fn expected_verdicts(known: [Row], supplied: [Row], may_remove: Bool, city: Text?) -> List<Text> {
   var verdicts = List<Text>()
   for id in Id.all {
-    match (known.last_where(row => row.id == id), supplied.last_where(row => row.id == id)) {
+    match (latest(known, id, city), latest(supplied, id, city)) {
       (none, none) => {}
       (none, some(new)) => verdicts.push("add {new.to_json()}")
-      (some(_), none) => if may_remove { verdicts.push("remove {id.name}") }
+      (some(_), none) => if may_remove and is_absent(known, supplied, id, city) {
+        verdicts.push("remove {id.name}")
+      }
       (some(was), some(new)) => if was.version != new.version {
         verdicts.push("change {new.to_json()}")
       }
@@ -102,15 +122,20 @@ fn expected_verdicts(known: [Row], seen: [KnownLine], may_remove: Bool) -> List<
   verdicts.sorted()
 }
 
-// The supply's last line for each id, in the order of each id's first line, the catalog's first.
-fn expected_catalog(known: [Row], seen: [KnownLine]) -> List<Text> {
-  supplied = seen.filter_map(line => if line.meaning is :hotel(row) { some(row) } else { none })
+// The supply's hotels in the city, and the catalog's others unless they're absent. They come in the
+// order of each id's first line, the catalog's first.
+fn expected_catalog(known: [Row], supplied: [Row], city: Text?) -> List<Text> {
   var ids = List<Id>()
   for row in known + supplied { ids.push_unique(row.id) }
-  ids.filter_map(id => supplied.last_where(row => row.id == id)?.to_json())
+  ids.retain(id => not is_absent(known, supplied, id, city))
+  ids.filter_map(id => (latest(supplied, id, city) else latest(known, id))?.to_json())
 }
 
-// Expects a run to have found what one reader would, who had only the lines in `seen`.
+// No hotel is in Lima.
+const cities: List<Text?> = [none, "Oslo", "Zürich", "Lima"]
+
+// Expects a run to have found what one reader would, who had only the lines in `seen`, both for the
+// whole catalog and for each city.
 fn expect_outcome(
   run: Simulation,
   known: [Row],
@@ -119,19 +144,24 @@ fn expect_outcome(
   limit: Limit?,
 ) {
   catalog = changes.catalog_of(feed.read_all(known.map(row => row.to_json()).join("\n")))
-  outcome = run.cluster.conclude(catalog, limit)
-  found = outcome.changes.added.map(hotel => "add {json.encode(hotel)}")
-    + outcome.changes.changed.map(hotel => "change {json.encode(hotel)}")
-    + outcome.changes.removed.map(id => "remove {id}")
+  for city in cities {
+    outcome = run.cluster.conclude(catalog, limit, city)
+    found = outcome.changes.added.map(hotel => "add {json.encode(hotel)}")
+      + outcome.changes.changed.map(hotel => "change {json.encode(hotel)}")
+      + outcome.changes.removed.map(id => "remove {id}")
 
-  doubt = expected_doubt(known, seen, is_covered, limit else 10)
-  expect outcome.changes.doubt == doubt
-  expect found.sorted() == expected_verdicts(known, seen, doubt is none)
-  expect outcome.lines.map(line => (line.start, line.end - line.start, line.entry is :garbled(_)))
-    == seen.map(line => (line.start, line.text.size, line.meaning is :garbled))
-  if doubt is none {
-    expect changes.apply(catalog, outcome.changes).values().map(hotel => json.encode(hotel))
-      == expected_catalog(known, seen)
+    doubt = expected_doubt(known, seen, is_covered, limit else 10, city)
+    expect outcome.changes.doubt == doubt
+    expect found.sorted() == expected_verdicts(known, rows_of(seen), doubt is none, city)
+    expect outcome.lines.map(line => (line.start, line.end - line.start, line.entry is :garbled(_)))
+      == seen.map(line => (line.start, line.text.size, line.meaning is :garbled))
+    if doubt is none {
+      saved = changes.apply(catalog, outcome.changes)
+      expect saved.values().map(hotel => json.encode(hotel))
+        == expected_catalog(known, rows_of(seen), city)
+      expect run.cluster.conclude(saved, limit, city).changes
+        == Changes { added: [], changed: [], removed: [], doubt: none }
+    }
   }
 }
 

@@ -96,6 +96,7 @@ fn describe_doubt(doubt: Doubt) -> Text {
     :unread_bytes => "some bytes weren't read"
     :garbled_lines => "some lines weren't understood"
     :no_hotels => "the feed lists no hotels"
+    :no_hotels_in_city => "the feed lists no hotels in that city"
     :over_limit(absent_count, limit) =>
       "{absent_count.with_commas()} absent, over the limit of {limit.with_commas()}"
   }
