@@ -45,6 +45,7 @@ data Import {
   deadline: Offset?,         // stop at this time, finished or not
   progress: cli.File?,       // carry on from this file, if it exists, and save the run to it
   save_catalog: cli.File?,   // write the new catalog to this file, unless removals are withheld
+  city: Text?,               // compare only the hotels in this city
 
   // remove none if more than N are absent (by default a tenth of the catalog, but at least 10)
   max_removals: MaxRemovals?,
@@ -57,6 +58,7 @@ Import is cli.Cli {
   max_removals as "--max-removals N",
   progress as "--progress FILE",
   save_catalog as "--save-catalog FILE",
+  city as "--city NAME",
   crash as "--crash WORKER@TIME",
   isolate as "--isolate WORKER@FROM..UNTIL"
 }
@@ -183,7 +185,7 @@ fn run_import(options: Import) -> u8 {
           and feed.is_understood(bytes)
           and feed.has_hotels(bytes)
           and run.cluster.count_absent(catalog)
-            <= changes.removal_limit(catalog, options.max_removals?.count, none))
+            <= changes.removal_limit(catalog, options.max_removals?.count, options.city))
   }
 
   // It's that run which is compared, and with the catalog and the limit that were named.
@@ -240,7 +242,7 @@ fn run_import(options: Import) -> u8 {
     simulation.run(bytes, plan)
   }
 
-  outcome = run.cluster.conclude(catalog, options.max_removals?.count)
+  outcome = run.cluster.conclude(catalog, options.max_removals?.count, options.city)
   io.with_stdout(add => {
     if not options.quiet { report.list_changes(outcome.changes, add) }
     add(report.summarize(run, outcome))

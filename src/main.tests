@@ -1,6 +1,6 @@
 // These tests run the real main on a simulated machine.
 import server/scenarios { CommandResult, read_file, read_file_bytes, run_command, write_file }
-import ./fixtures { listing }
+import ./fixtures { in_city, listing }
 
 fn with_feed(feed: Str, scene: fn()) {
   catalog = listing("a") + listing("b") + listing("c")
@@ -267,6 +267,11 @@ test "the limit is the last reason, and no value of it lifts the others" with sc
     (inn(1) + "oops\n", "--max-removals 1000", "some lines weren't understood"),
     ("\n", "--max-removals 0", "the feed lists no hotels"),
     ("\n", "--max-removals 1000", "the feed lists no hotels"),
+    (inns(2), "--city Lima --deadline 0s", "some bytes weren't read"),
+    (inn(1) + "oops\n", "--city Lima", "some lines weren't understood"),
+    (inn(1) + in_city("Lima", inn(9, -1)), "--city Oslo", "some lines weren't understood"),
+    ("\n", "--city Oslo --max-removals 0", "the feed lists no hotels in that city"),
+    ("\n", "--city Oslo --max-removals 1000", "the feed lists no hotels in that city"),
   )
 
   with_feed(text, () => {
@@ -482,6 +487,7 @@ test "no catalog is saved if removals are withheld, whatever the reason" with sc
     (inn(1) + "oops", ""),
     ("\n", ""),
     (inn(1), "--max-removals 2"),
+    (inn(1), "--city oslo"),
   )
   with_feed(text, () => {
     before = read_file("catalog")
@@ -546,5 +552,123 @@ test "after a kill or a disk fault, each file is old or new, and the import goes
 
     expect run_command(command).exit_code == 0
     expect read_file("catalog") == read_file("new")
+  })
+}
+
+fn lima_inn(number: Int, price_cents: Int = 100) -> Text {
+  in_city("Lima", inn(number, price_cents))
+}
+
+fn with_two_cities(scene: fn()) {
+  catalog = inn(1) + lima_inn(2) + inn(3) + lima_inn(4)
+  text = lima_inn(2, 250) + inn(1, 175) + lima_inn(6) + inn(5)
+  scenarios.run(main, autostart: false, files: [("catalog", catalog), ("feed", text)], scene)
+}
+
+const lone_run = "run catalog feed --workers 1 --delay 0s"
+
+// What that command prints above its last line, for a feed of a few hundred bytes.
+fn lone_summary(size: Size, line_count: Size) -> Text {
+  """
+    worker 1  ################################################################
+
+    from   to  lines  read by   how it got them
+       0  {size}      {line_count}  worker 1  first share
+
+    {size} of {size} bytes and {line_count} lines imported in 200ms
+    0 splits, 0 rescues, 0 of 7 messages lost
+
+    """
+}
+
+// The same for a later run of the two cities' feed, with nothing left to read.
+fn later_summary(run: Size) -> Text {
+  """
+    earlier   ################################################################
+    worker 1  ................................................................
+
+    from   to  lines  read by            how it got them
+       0  228      4  worker 1 in run 1  first share
+
+    run {run} began with 228 bytes and 4 lines
+    228 of 228 bytes and 4 lines imported in 0s
+    0 splits, 0 rescues, 0 of 1 message lost
+
+    """
+}
+
+test "one feed goes live for two cities in turn, and is read once" with scenarios {
+  with_two_cities(() => {
+    command = "{lone_run} --progress p --save-catalog catalog"
+    counts = "1 added, 1 changed, 1 removed\n"
+    oslo = "add {listing("h5")}change {listing("h1", 175)}remove \"h3\"\n"
+    expect run_command("{command} --city Oslo")
+      == CommandResult { stdout: oslo + lone_summary(228, 4) + counts }
+    expect read_file("catalog")
+      == listing("h1", 175) + in_city("Lima", listing("h2") + listing("h4")) + listing("h5")
+
+    lima = in_city("Lima", "add {listing("h6")}change {listing("h2", 250)}remove \"h4\"\n")
+    expect run_command("{command} --city Lima")
+      == CommandResult { stdout: lima + later_summary(2) + counts }
+    expect run_command(command)
+      == CommandResult { stdout: later_summary(3) + "0 added, 0 changed, 0 removed\n" }
+  })
+}
+
+test "a city that's misspelled, or that the feed leaves out, loses no hotels" with scenarios {
+  with_two_cities(() => {
+    counts = "0 added, 0 changed, removals withheld: the feed lists no hotels in that city\n"
+    expect run_command("{lone_run} --city oslo")
+      == CommandResult { exit_code: 1, stdout: lone_summary(228, 4) + counts }
+
+    write_file("feed", lima_inn(2, 250) + lima_inn(4))
+    expect run_command("{lone_run} --city Oslo")
+      == CommandResult { exit_code: 1, stdout: lone_summary(114, 2) + counts }
+  })
+}
+
+test "the limit on removals counts only the city's hotels" with scenarios {
+  with_feed(inn(1, 175) + lima_inn(13, 250), () => {
+    write_file("catalog", inns(12) + List.filled_by(108, index => lima_inn(13 + index)).join(""))
+    change = "change {listing("h1", 175)}"
+    summary = lone_summary(115, 2) + "0 added, 1 changed"
+    expect run_command("{lone_run} --city Oslo") == CommandResult {
+      exit_code: 1,
+      stdout: "{change}{summary}, removals withheld: 11 absent, over the limit of 10\n",
+    }
+
+    expect run_command("{lone_run} --city Oslo --max-removals 11")
+      == CommandResult { stdout: "{change}{removals(2, 12)}{summary}, 11 removed\n" }
+  })
+}
+
+test "a city matches however its JSON is written" with scenarios {
+  with_feed(in_city(`Z\u00fcrich`, inn(1, 175)) + in_city("Zurich", inn(4)), () => {
+    write_file("catalog", in_city("Zürich", inns(2)) + in_city("Zurich", inn(3)))
+    changes = in_city("Zürich", "change {listing("h1", 175)}remove \"h2\"\n")
+    expect run_command("{lone_run} --city Zürich") == CommandResult {
+      stdout: changes + lone_summary(123, 2) + "0 added, 1 changed, 1 removed\n",
+    }
+  })
+}
+
+test "an empty name is a city like any other, and doesn't mean all of them" with scenarios {
+  with_feed(listing("a", 200) + in_city("", listing("d")), () => {
+    expect run_command("run catalog feed --city=").stdout.lines().last()
+      == "1 added, 0 changed, 0 removed"
+  })
+}
+
+test "a hotel that moves stays in the catalog, once, whichever city goes first" with scenarios {
+  before = listing("a") + listing("b")
+  after = in_city("Lima", listing("a", 200)) + listing("b")
+  (first, between, second) = each(("Oslo", before, "Lima"), ("Lima", after, "Oslo"))
+  with_feed(after, () => {
+    write_file("catalog", before)
+    command = "run catalog feed --save-catalog catalog --city"
+    expect run_command("{command} {first}").exit_code == 0
+    expect read_file("catalog") == between
+    expect run_command("{command} {second}").exit_code == 0
+    expect read_file("catalog") == after
   })
 }
