@@ -70,7 +70,8 @@
 - `--save-catalog` is refused for the feed or the progress file before anything is imported, even
   if the progress file doesn't exist yet. A hard or symbolic link to either counts as that file.
 - Commands that share a progress file take turns: the second waits, and then carries on.
-- Commands with `--city` that save a catalog over itself take turns too, so none undoes another's.
+- With `--city`, the catalog can't be saved over a file that has changed since the command began,
+  since that could undo another city's results.
 - If the results can't be printed, or the pipe is closed, no catalog is saved. If the catalog can't
   be saved, the results and the progress stand, and the exit code is 2.
 - So that a run ends in reasonable time, it starts with at most 1,000 workers, loses at most 90% of

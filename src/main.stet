@@ -1,5 +1,6 @@
 // The command line.
 import cli
+import file_changes { Snapshot }
 import file_details
 import io
 import system
@@ -132,8 +133,22 @@ fn refuse_overwriting(options: Import) {
   }
 }
 
-fn save_catalog(path: Path, catalog: Catalog) {
-  io.save_with(path, add => report.list_catalog(catalog, add))
+// A city's run writes the other cities back as it read them, which would undo any that were saved
+// meanwhile. So before it reads the catalog, it notes what's in the file that it will replace.
+fn snapshot_destination(options: Import) -> Snapshot? {
+  if options.city is none { return none }
+  path = try options.save_catalog?.path()
+  if io.stat(path)?.kind == :file { file_changes.snapshot(path) } else { none }
+}
+
+fn save_catalog(path: Path, catalog: Catalog, destination: Snapshot?) {
+  if destination is some(snapshot) {
+    var contents = List<u8>()
+    report.list_catalog(catalog, line => contents.extend(line))
+    snapshot.replace_if_unchanged(path, contents)
+  } else {
+    io.save_with(path, add => report.list_catalog(catalog, add))
+  }
 }
 
 // Makes the next run of the import that this file keeps, and saves it there. Commands that share
@@ -206,7 +221,7 @@ fn run_import(options: Import) -> u8 {
 
   // A catalog is saved only after the results are printed, and only if removals weren't withheld.
   // It has just the feed's hotels, and goes where it was asked for, once that has been checked.
-  claim before save_catalog(path, saved) {
+  claim before save_catalog(path, saved, _) {
     io.with_stdout returned _
       and last Cluster.conclude returned outcome
       and outcome.changes.doubt is none
@@ -232,6 +247,7 @@ fn run_import(options: Import) -> u8 {
   }
 
   refuse_overwriting(options)
+  destination = snapshot_destination(options)
   catalog = read_catalog(options.catalog)
   bytes = io.read(options.feed.path())
   run = if options.progress is some(file) {
@@ -250,7 +266,7 @@ fn run_import(options: Import) -> u8 {
 
   if outcome.changes.doubt is not none { return 1 }
   if options.save_catalog is some(file) {
-    save_catalog(file.path(), changes.apply(catalog, outcome.changes))
+    save_catalog(file.path(), changes.apply(catalog, outcome.changes), destination)
   }
 
   0

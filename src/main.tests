@@ -1,4 +1,5 @@
 // These tests run the real main on a simulated machine.
+import sim
 import server/scenarios { CommandResult, read_file, read_file_bytes, run_command, write_file }
 import ./fixtures { in_city, listing }
 
@@ -670,5 +671,54 @@ test "a hotel that moves stays in the catalog, once, whichever city goes first" 
     expect read_file("catalog") == between
     expect run_command("{command} {second}").exit_code == 0
     expect read_file("catalog") == after
+  })
+}
+
+test "of two cities that are saved at once, neither undoes the other" with scenarios {
+  command = "run catalog feed --save-catalog catalog --city"
+  with_two_cities(() => {
+    scenarios.check_concurrent("{command} Oslo", "{command} Lima", busy: ["changed"])
+  })
+}
+
+test "a city that's overtaken keeps its results and its progress, and can be run again"
+    with scenarios {
+  command = "run catalog feed --progress p --save-catalog catalog"
+  operation = each(1..=80)
+  with_two_cities(() => {
+    (oslo, lima) = sim.pause_at_file_operation(
+      operation,
+      1s,
+      () => run_command("{command} --city Oslo"),
+      _ => run_command("{command} --city Lima"),
+    )
+
+    if operation == 80 { expect lima is none }  // So no operation was left out.
+    overtaker = lima else return
+    expect oslo.exit_code == 0 or overtaker.exit_code == 0
+    for (city, result) in [("Oslo", oslo), ("Lima", overtaker)] {
+      expect result.stdout.ends_with("1 added, 1 changed, 1 removed\n")
+      if result.exit_code != 0 {
+        expect (result.exit_code, result.stderr)
+          == (2, "feedsplit: \"catalog\": it has changed since it was read\n")
+        expect run_command("{command} --city {city}").stdout.contains("run 3 began with 228 bytes")
+      }
+    }
+
+    expect run_command(command).stdout.ends_with("0 added, 0 changed, 0 removed\n")
+  })
+}
+
+test "after a kill or a disk fault, a city's catalog is old or new" with scenarios {
+  with_two_cities(() => {
+    before = read_file("catalog")
+    command = "run catalog feed --city Oslo --save-catalog"
+    expect run_command("{command} new").exit_code == 0
+
+    result = simulate(() => run_command("{command} catalog"))
+    expect read_file("catalog") == read_file("new")
+      or (result.exit_code != 0 and read_file("catalog") == before)
+    expect run_command("{command} catalog").exit_code == 0
+    expect read_file("catalog") == read_file("new")
   })
 }
