@@ -41,6 +41,13 @@ grep -q '^run 3 began with [1-9]' out
 grep -E '^(add|change|remove) ' out | sort | cmp - expected
 test "$(sort new | cksum)" = "$(sort feed | cksum)"
 
+# One city goes live from that same progress, and the others stay as they were.
+in_oslo() { grep "$@" -e '"city":"Oslo"'; }
+"$PROGRAM" run catalog feed --city Oslo --progress progress --save-catalog new > out
+grep -q '^run 4 began with [1-9]' out
+test "$(in_oslo < new | sort | cksum)" = "$(in_oslo < feed | sort | cksum)"
+test "$(in_oslo -v < new | cksum)" = "$(in_oslo -v < catalog | cksum)"
+
 # A download that was cut off removes nothing.
 head -c 50000000 feed | sed '$s/}$//' > cut
 code=0
