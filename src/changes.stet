@@ -38,14 +38,34 @@ pub spec fn has_distinct_ids(hotels: [Frozen<Hotel>]) -> Bool {
   }
 }
 
-pub spec fn count_absent(catalog: Catalog, lines: [Line]) -> Int {
-  catalog.keys().count(id => not any line in lines { lists(line, id) })
+pub spec fn has_in(catalog: Catalog, id: Text, city: Text?) -> Bool {
+  catalog.get(id) is some(known) and is_in(known, city)
+}
+
+pub spec fn count_in(catalog: Catalog, city: Text?) -> Int {
+  if city is none { catalog.size } else { catalog.count((_, hotel) => is_in(hotel, city)) }
+}
+
+pub spec fn count_absent(catalog: Catalog, lines: [Line], city: Text?) -> Int {
+  catalog.count((id, hotel) => is_in(hotel, city) and not any line in lines { lists(line, id) })
 }
 
 // The catalog has just these lines' hotels, each as its last line gives it.
 pub spec fn is_catalog_of(catalog: Catalog, lines: [Line]) -> Bool {
   (every id, hotel in catalog { hotel.id == id })
     and every hotel: Frozen<Hotel> { (catalog.get(hotel.id) == hotel) == wins(lines, hotel) }
+}
+
+// The catalog has each hotel that these lines put in the city, and none there that they leave out.
+pub spec fn is_up_to_date(catalog: Catalog, lines: [Line], city: Text?) -> Bool {
+  (every hotel: Frozen<Hotel> {
+    if wins(lines, hotel) and is_in(hotel, city) { catalog.get(hotel.id) == hotel }
+  })
+    and every id: Text {
+      if has_in(catalog, id, city) {
+        any line in lines { lists(line, id) }
+      }
+    }
 }
 
 pub fn catalog_of(lines: [Line]) -> Catalog {
@@ -66,16 +86,20 @@ pub fn catalog_of(lines: [Line]) -> Catalog {
 }
 
 // With no city named, an import is about every hotel.
-pub fn is_in(hotel: Frozen<Hotel>, city: Text?) -> Bool { city is none or city == hotel.city }
+pub fn is_in(hotel: Frozen<Hotel>, city: Text?) -> Bool {
+  claim result == if city is some(name) { hotel.city == name } else { true }
+
+  city is none or city == hotel.city
+}
 
 // The most hotels that one import may remove. `max_removals` is the user's choice, if any.
 pub fn removal_limit(catalog: Catalog, max_removals: Size?, city: Text?) -> Size {
   claim if max_removals is some(chosen) { result == chosen }
 
-  // By default it allows any count up to 10 or up to a tenth of the catalog, and no other.
+  // By default it allows any count up to 10 or up to a tenth of the hotels compared, and no other.
   claim if max_removals is none {
     every count: Size {
-      (count <= result) == (count <= 10 or 10 * count <= catalog.size)
+      (count <= result) == (count <= 10 or 10 * count <= count_in(catalog, city))
     }
   }
 
@@ -85,10 +109,10 @@ pub fn removal_limit(catalog: Catalog, max_removals: Size?, city: Text?) -> Size
 // `listed` has every city's hotels, since one that has moved to another city isn't absent.
 fn find_absent(catalog: Catalog, listed: Catalog, city: Text?) -> List<Text> {
   claim every id: Text {
-    result.count_of(id) == Int(catalog.has(id) and not listed.has(id))
+    result.count_of(id) == Int(has_in(catalog, id, city) and not listed.has(id))
   }
 
-  claim result.size == catalog.keys().count(id => not listed.has(id))
+  claim result.size == catalog.count((id, hotel) => is_in(hotel, city) and not listed.has(id))
 
   catalog.filter_map((id, hotel) => if is_in(hotel, city) and not listed.has(id) {
     id
@@ -113,15 +137,19 @@ pub fn compare(
   max_removals: Size? = none,
   city: Text? = none,
 ) -> Changes {
-  // Each id's last line is an addition if the catalog lacks the id, and a change if it differs from
-  // what the catalog has. Nothing else is either, whatever the doubt.
+  // Each id's last line, if it's in the city, is an addition if the catalog lacks the id there, and
+  // a change if it differs from what the catalog has. Nothing else is either, whatever the doubt.
   claim every hotel: Frozen<Hotel> {
-    result.added.has(hotel) == (wins(lines, hotel) and not catalog.has(hotel.id))
+    result.added.has(hotel)
+      == (wins(lines, hotel) and is_in(hotel, city) and not has_in(catalog, hotel.id, city))
   }
 
   claim every hotel: Frozen<Hotel> {
     result.changed.has(hotel)
-      == (wins(lines, hotel) and catalog.get(hotel.id) is some(known) and known != hotel)
+      == (wins(lines, hotel)
+        and is_in(hotel, city)
+        and has_in(catalog, hotel.id, city)
+        and catalog.get(hotel.id) != hotel)
   }
 
   // No id comes twice.
@@ -133,36 +161,44 @@ pub fn compare(
     is_covered and every line in lines { line.entry is not :garbled(_) }
   }
 
-  // A hotel that's listed is never removed.
+  // A hotel that's listed, in whatever city, is never removed.
   claim every id in result.removed {
-    catalog.has(id) and every line in lines { not lists(line, id) }
+    has_in(catalog, id, city) and every line in lines { not lists(line, id) }
   }
 
   // All of the absent hotels go or none do, and never more than the limit.
-  spec absent_count = count_absent(catalog, lines)
+  spec absent_count = count_absent(catalog, lines, city)
   spec allowed = removal_limit(catalog, max_removals, city)
   claim result.removed.is_empty() or result.removed.size == absent_count
   claim result.removed.size <= allowed
 
   // Once all is covered and understood, each absent hotel does go, unless the feed lists none or
   // they're over the limit.
+  spec has_hotels = if city is none {
+    any line in lines { line.entry is :hotel(_) }
+  } else {
+    any hotel: Frozen<Hotel> { wins(lines, hotel) and is_in(hotel, city) }
+  }
+
   claim if is_covered
       and lines.all(line => line.entry is not :garbled(_))
-      and lines.any(line => line.entry is :hotel(_))
+      and has_hotels
       and absent_count <= allowed {
-    every id, _ in catalog {
-      result.removed.has(id) or any line in lines { lists(line, id) }
+    every id, hotel in catalog {
+      if is_in(hotel, city) {
+        result.removed.has(id) or any line in lines { lists(line, id) }
+      }
     }
   }
 
   // A doubt withholds every removal, and names the first thing that's wrong.
   claim result.doubt is none or result.removed.is_empty()
   spec is_understood = every line in lines { line.entry is not :garbled(_) }
-  spec has_hotels = any line in lines { line.entry is :hotel(_) }
   claim match result.doubt {
     some(:unread_bytes) => not is_covered
     some(:garbled_lines) => is_covered and not is_understood
-    some(:no_hotels | :no_hotels_in_city) => is_covered and is_understood and not has_hotels
+    some(:no_hotels) => is_covered and is_understood and not has_hotels and city is none
+    some(:no_hotels_in_city) => is_covered and is_understood and not has_hotels and city is not none
     some(:over_limit(count, limit)) => is_covered
       and is_understood
       and has_hotels
@@ -172,17 +208,20 @@ pub fn compare(
     none => is_covered and is_understood and has_hotels and absent_count <= allowed
   }
 
-  // With no doubt, applying the changes leaves just the listed hotels.
-  claim if result.doubt is none { is_catalog_of(apply(catalog, result), lines) }
+  // With no doubt, applying the changes brings the city up to date, or leaves just the listed
+  // hotels.
+  claim if result.doubt is none { is_up_to_date(apply(catalog, result), lines, city) }
+  claim if result.doubt is none and city is none { is_catalog_of(apply(catalog, result), lines) }
 
   listed = catalog_of(lines)
   var added = List<Frozen<Hotel>>(), changed = List<Frozen<Hotel>>()
   for id, hotel in listed {
     invariant has_distinct_ids(added) and has_distinct_ids(changed)
     invariant every seen: Frozen<Hotel> {
-      is_done = listed.get(seen.id) == seen and not _rest.has(seen.id)
-      added.has(seen) == (is_done and not catalog.has(seen.id))
-        and changed.has(seen) == (is_done and catalog.get(seen.id) is some(known) and known != seen)
+      is_done = listed.get(seen.id) == seen and not _rest.has(seen.id) and is_in(seen, city)
+      added.has(seen) == (is_done and not has_in(catalog, seen.id, city))
+        and changed.has(seen)
+          == (is_done and has_in(catalog, seen.id, city) and catalog.get(seen.id) != seen)
     }
 
     if not is_in(hotel, city) { continue }
@@ -230,6 +269,44 @@ pub proof fn same_lines_change_nothing(catalog: Catalog, lines: [Line], max_remo
   spec found = compare(catalog, lines, true, max_removals)
   claim found.added.is_empty() and found.changed.is_empty() and found.removed.is_empty()
   claim found.doubt is not some(:over_limit(_, _))
+}
+
+// Once a city's results are applied, the same lines find nothing more there, whatever the limit.
+pub proof fn same_city_changes_nothing(
+  catalog: Catalog,
+  lines: [Line],
+  city: Text,
+  limit: Size?,
+  next_limit: Size?,
+) {
+  spec first = compare(catalog, lines, true, limit, city)
+  spec again = compare(apply(catalog, first), lines, true, next_limit, city)
+  claim if first.doubt is none {
+    again.added.is_empty()
+      and again.changed.is_empty()
+      and again.removed.is_empty()
+      and again.doubt is none
+  }
+}
+
+// A city's import can't touch a hotel that neither the catalog nor any line puts there, and can't
+// lose one that's listed anywhere.
+pub proof fn city_harms_no_other(
+  catalog: Catalog,
+  lines: [Line],
+  is_covered: Bool,
+  limit: Size?,
+  city: Text,
+  id: Text,
+) {
+  spec saved = apply(catalog, compare(catalog, lines, is_covered, limit, city))
+  spec was_there = catalog.get(id) is some(known) and known.city == city
+  spec is_there = any line in lines {
+    line.entry is :hotel(hotel) and hotel.id == id and hotel.city == city
+  }
+
+  claim was_there or is_there or saved.get(id) == catalog.get(id)
+  claim if catalog.has(id) and lines.any(line => lists(line, id)) { saved.has(id) }
 }
 
 // Once all of a file's lines are imported, they say just what the file does.

@@ -1,6 +1,6 @@
 // Wires the nodes to the network. Each method is one step of one node, and the caller chooses their
 // order. A worker that has crashed is one that never gets another step.
-import ./changes { Catalog, Changes }
+import ./changes { Catalog, Changes, has_in, is_in }
 import ./coordinator { Coordinator, MinTail }
 import ./feed { Line, are_in_order, are_true_to, copies, starts_line }
 import ./history { History, includes }
@@ -224,9 +224,32 @@ pub spec fn Cluster.is_whole_feed(self, catalog: Catalog) -> Bool {
     and every hotel: Frozen<Hotel> { (catalog.get(hotel.id) == hotel) == @is_latest(hotel) }
 }
 
-// How many of the catalog's hotels are on no line of the file.
-pub spec fn Cluster.count_absent(self, catalog: Catalog) -> Int {
-  catalog.keys().count(id => not feed.lists(@bytes, id))
+spec fn Cluster.is_latest_in(self, hotel: Frozen<Hotel>, city: Text?) -> Bool {
+  @is_latest(hotel) and is_in(hotel, city)
+}
+
+// Every byte is covered, and `saved` has the file's hotels in the city. Apart from those it's the
+// same as `catalog`, less the city's hotels that are on no line of the file.
+pub spec fn Cluster.is_city_applied(self, saved: Catalog, catalog: Catalog, city: Text?) -> Bool {
+  @is_covered()
+    and (every hotel: Frozen<Hotel> {
+      if @is_latest_in(hotel, city) { saved.get(hotel.id) == hotel }
+    })
+    and every id: Text {
+      is_absent = has_in(catalog, id, city) and not feed.lists(@bytes, id)
+      (saved.get(id) is some(hotel) and hotel.id == id and @is_latest_in(hotel, city))
+        or saved.get(id) == if is_absent { none } else { catalog.get(id) }
+    }
+}
+
+pub spec fn Cluster.has_hotels(self, city: Text?) -> Bool {
+  if city is none { return feed.has_hotels(@bytes) }
+  any hotel: Frozen<Hotel> { @is_latest_in(hotel, city) }
+}
+
+// How many of the catalog's hotels in the city are on no line of the file.
+pub spec fn Cluster.count_absent(self, catalog: Catalog, city: Text?) -> Int {
+  catalog.count((id, hotel) => is_in(hotel, city) and not feed.lists(@bytes, id))
 }
 
 // Says how the catalog should change, if the import stops here.
@@ -250,18 +273,22 @@ pub fn Cluster.conclude(
   // However many runs it took, a finished import finds what one reader of the whole file does.
   claim if @is_covered() {
     result.lines == feed.read_all(@bytes)
-      and result.changes == changes.compare(catalog, feed.read_all(@bytes), true, max_removals)
+      and result.changes
+        == changes.compare(catalog, feed.read_all(@bytes), true, max_removals, city)
   }
 
-  // Each id's last covered line is an addition if the catalog lacks the id, and a change if it
-  // differs from what the catalog has. Nothing else is either, and no id comes twice.
+  // Each id's last covered line, if it's in the city, is an addition if the catalog lacks the id
+  // there, and a change if it differs from the catalog's. Nothing else is, and no id comes twice.
   claim every hotel: Frozen<Hotel> {
-    result.changes.added.has(hotel) == (@is_latest(hotel) and not catalog.has(hotel.id))
+    result.changes.added.has(hotel)
+      == (@is_latest_in(hotel, city) and not has_in(catalog, hotel.id, city))
   }
 
   claim every hotel: Frozen<Hotel> {
     result.changes.changed.has(hotel)
-      == (@is_latest(hotel) and catalog.get(hotel.id) is some(known) and known != hotel)
+      == (@is_latest_in(hotel, city)
+        and has_in(catalog, hotel.id, city)
+        and catalog.get(hotel.id) != hotel)
   }
 
   claim changes.has_distinct_ids(result.changes.added)
@@ -283,33 +310,45 @@ pub fn Cluster.conclude(
   }
 
   // Whatever the file says, no more hotels are removed than the user allowed. If they didn't say,
-  // that's a tenth of the catalog, or 10 if that's more.
+  // that's a tenth of the catalog's hotels in the city, or 10 if that's more.
   claim match max_removals {
     some(chosen) => result.changes.removed.size <= chosen
-    none => result.changes.removed.size <= 10 or 10 * result.changes.removed.size <= catalog.size
+    none => result.changes.removed.size <= 10
+      or 10 * result.changes.removed.size <= changes.count_in(catalog, city)
   }
 
   // A doubt is true of the file and of what was covered, and there's one whenever there should be.
-  spec is_whole = @is_covered() and feed.is_understood(@bytes) and feed.has_hotels(@bytes)
+  spec is_whole = @is_covered() and feed.is_understood(@bytes) and @has_hotels(city)
   spec allowed = changes.removal_limit(catalog, max_removals, city)
   claim match result.changes.doubt {
     some(:unread_bytes) => not @is_covered()
     some(:garbled_lines) => @is_covered() and not feed.is_understood(@bytes)
-    some(:no_hotels | :no_hotels_in_city) =>
-      @is_covered() and feed.is_understood(@bytes) and not feed.has_hotels(@bytes)
+    some(:no_hotels | :no_hotels_in_city) => @is_covered()
+      and feed.is_understood(@bytes)
+      and not @has_hotels(city)
+      and (result.changes.doubt == :no_hotels) == (city is none)
     some(:over_limit(count, limit)) =>
-      is_whole and count == @count_absent(catalog) and limit == allowed and count > limit
-    none => is_whole and @count_absent(catalog) <= allowed
+      is_whole and count == @count_absent(catalog, city) and limit == allowed and count > limit
+    none => is_whole and @count_absent(catalog, city) <= allowed
   }
 
-  // With no doubt, each hotel that the file leaves out is removed, once. No other ever is.
+  // With no doubt, each of the city's hotels that the file leaves out is removed, once. No other
+  // is.
   claim every id: Text {
-    result.changes.removed.count_of(id)
-      == Int(result.changes.doubt is none and catalog.has(id) and not feed.lists(@bytes, id))
+    result.changes.removed.count_of(id) == Int(
+      result.changes.doubt is none and has_in(catalog, id, city) and not feed.lists(@bytes, id)
+    )
   }
 
-  // With no doubt, applying the changes to the catalog leaves just the file's hotels.
-  claim if result.changes.doubt is none { @is_whole_feed(changes.apply(catalog, result.changes)) }
+  // With no doubt, applying the changes updates just the city. If none is named, that leaves just
+  // the file's hotels.
+  claim if result.changes.doubt is none {
+    @is_city_applied(changes.apply(catalog, result.changes), catalog, city)
+  }
+
+  claim if result.changes.doubt is none and city is none {
+    @is_whole_feed(changes.apply(catalog, result.changes))
+  }
 
   lines = @imported_lines()
   proof {

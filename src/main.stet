@@ -188,7 +188,7 @@ fn run_import(options: Import) -> u8 {
   claim if succeeds { result <= 1 }
 
   // The code is 0 just if all of the feed's file was covered and understood, lists a hotel, and
-  // leaves out no more of the catalog's than the limit.
+  // leaves out no more of the catalog's than the limit. With --city, only hotels there count.
   claim if succeeds {
     last io.read(path, _) returned bytes
       and path == options.feed.path()
@@ -198,18 +198,19 @@ fn run_import(options: Import) -> u8 {
       and (result == 0)
         == (run.cluster.is_covered()
           and feed.is_understood(bytes)
-          and feed.has_hotels(bytes)
-          and run.cluster.count_absent(catalog)
+          and run.cluster.has_hotels(options.city)
+          and run.cluster.count_absent(catalog, options.city)
             <= changes.removal_limit(catalog, options.max_removals?.count, options.city))
   }
 
-  // It's that run which is compared, and with the catalog and the limit that were named.
-  claim before Cluster.conclude(imported, known, max_removals) {
+  // It's that run which is compared, and with the catalog, the limit and the city that were named.
+  claim before Cluster.conclude(imported, known, max_removals, city) {
     last simulation.run returned run
       and identical(imported, run.cluster)
       and last read_catalog(options.catalog) returned catalog
       and known == catalog
       and max_removals == options.max_removals?.count
+      and city == options.city
   }
 
   // What that finds is listed, once and as it is, unless the user asked for quiet.
@@ -220,13 +221,16 @@ fn run_import(options: Import) -> u8 {
   claim if succeeds { report.list_changes.calls.size == Int(not options.quiet) }
 
   // A catalog is saved only after the results are printed, and only if removals weren't withheld.
-  // It has just the feed's hotels, and goes where it was asked for, once that has been checked.
+  // It has just the feed's hotels, or with --city just that city is updated. It goes where it was
+  // asked for, once that has been checked.
   claim before save_catalog(path, saved, _) {
     io.with_stdout returned _
       and last Cluster.conclude returned outcome
       and outcome.changes.doubt is none
       and last simulation.run returned run
-      and run.cluster.is_whole_feed(saved)
+      and (options.city is not none or run.cluster.is_whole_feed(saved))
+      and last read_catalog(options.catalog) returned catalog
+      and run.cluster.is_city_applied(saved, catalog, options.city)
       and options.save_catalog is some(file)
       and path == file.path()
       and refuse_overwriting(options) returned _
