@@ -93,6 +93,39 @@ that run's work. The catalog is saved last, and only if removals weren't withhel
 their order, and the additions follow. It may replace the old catalog, but not the feed or the
 progress file. Each file is replaced whole or not at all.
 
+## One city at a time
+`--city NAME` compares just the catalog's and the feed's hotels in that city, and `--save-catalog`
+then writes the whole catalog with just those results applied. The workers still read the whole
+feed, so the map and the totals above the last line are as usual, and one progress file serves every
+city. From fresh samples, this puts the feed live for Oslo and then for Lima, and reads it once:
+
+    ./feedsplit sample catalog > catalog.jsonl
+    ./feedsplit sample feed > feed.jsonl
+    for city in Oslo Lima; do
+      ./feedsplit run catalog.jsonl feed.jsonl --city "$city" \
+        --progress cities.progress --save-catalog catalog.jsonl > "$city.txt"
+      tail -n 1 "$city.txt"
+    done
+
+```text
+6 added, 4 changed, 4 removed
+1 added, 3 changed, 1 removed
+```
+
+To check a city before it goes live, run it without `--save-catalog` first.
+
+- The name has to match exactly, once the JSON is read. So `oslo` isn't `Oslo`, and `Zürich` matches
+  `"Z\u00fcrich"`.
+- If the feed has no hotel there, the exit code is 1, and the last line ends `removals withheld: the
+  feed lists no hotels in that city`. So only a run without `--city` can remove a whole city.
+- The limit on removals counts only that city's absent hotels. By default it's a tenth of the
+  catalog's hotels there, rounded down, or 10 if that's larger.
+- **A hotel that the feed moves to another city isn't removed.** Its old city's run leaves it as it
+  is. Its new city's run shows it as an `add`, which replaces its line in the saved catalog.
+- Save one city after another. If the file to be replaced changes during a city's run, that run
+  leaves it alone and exits with 2, so that it can't undo another city. Run it again. For this the
+  file is held in memory too, which makes 1.5 GB for two million hotels.
+
 ## When removals are withheld
 Nothing is removed if some bytes weren't read, some lines weren't understood or the feed lists no
 hotels. No option lifts those three.
@@ -131,7 +164,8 @@ lines. A later run gets the earlier runs' lines back from the feed, which takes 
 
 ## What's proved
 These hold for any feed and any number of runs and workers, whichever of them crash or stall, and
-however messages are lost, repeated, delayed or reordered. src/safety.stet has the argument.
+however messages are lost, repeated, delayed or reordered. src/safety.stet has the argument. Those on
+the results and the saved catalog are worded for a run without `--city`, which has its own list.
 
 - Each line that starts in the covered bytes is imported once and whole, and no other line is. The
   imported lines are in the file's order.
@@ -164,6 +198,15 @@ however messages are lost, repeated, delayed or reordered. src/safety.stet has t
 - The progress is saved before any result is printed. The catalog is saved only after they're
   printed, and only if removals weren't withheld. A refusal does none of the three.
 
+With `--city`:
+- The additions, changes and removals, the limit, the reasons and the exit code follow those same
+  rules, for the catalog's and the feed's hotels in that city. Removals still need the whole file
+  covered and understood, and a hotel that any line lists, in any city, is never absent or removed.
+- A hotel that neither the catalog nor the feed has in that city is never added, changed or removed.
+- The catalog that's passed on to be saved has the feed's hotels in that city, lacks that city's
+  absent ones, and has every other hotel as it was. Comparing the same feed with it, for the same
+  city, finds nothing and withholds nothing.
+
 The proofs are about the results before they're printed, and about calls that return. They don't
 rule out a panic, or running out of memory. They take the JSON reader's word for what a line says.
 
@@ -172,13 +215,16 @@ rule out a panic, or running out of memory. They take the JSON reader's word for
 - Reading a line's JSON, and so which lines count as understood.
 - Whole imports. Generated runs with faults are compared with a plain model (src/model.tests),
   including runs that hit a deadline or lose every worker, and those that carry on from them. An
-  import of a million hotels is compared with awk, both unbroken and stopped twice.
+  import of a million hotels is compared with awk, both unbroken and stopped twice. The model also
+  checks each generated run for each city.
 - The printed map. In generated runs with faults, its picture, its rows' readers, line counts and
   sources, and its totals are compared with what a witness of the messages and the store saw
   (src/report.tests). That also checks that only a deadline leaves saved lines off the map.
 - That a run's own progress file is accepted by the next, with its rows in the feed's order, and
   that one that's cut short, damaged or some other file is refused.
 - That two commands which share a progress file take turns.
+- That `--city` leaves the map and the totals as they were, that one progress file serves any city,
+  and that of two cities saved at once, neither undoes the other.
 - The saved catalog's order, and that its lines read back as the same hotels.
 - Telling that `--save-catalog` names the feed or the progress file, through links too.
 - That a kill, a power loss or a failing disk leaves each file old or new, and the import can go on.
