@@ -164,51 +164,55 @@ lines. A later run gets the earlier runs' lines back from the feed, which takes 
 
 ## What's proved
 These hold for any feed and any number of runs and workers, whichever of them crash or stall, and
-however messages are lost, repeated, delayed or reordered. src/safety.stet has the argument. Those on
-the results and the saved catalog are worded for a run without `--city`, which has its own list.
+however messages are lost, repeated, delayed or reordered. src/safety.stet has the argument.
 
+The proofs are about what the program works out in memory. **Reading a hotel's JSON, printing the
+results and the map, and what's written to which file are only tested.** So is keeping each catalog
+hotel's details, its city included, as the catalog's file has them. Nor do the proofs say that an
+import finishes, or rule out a panic or running out of memory.
+
+Reading the feed. A byte is *covered* once this run or an earlier one counts it as read.
 - Each line that starts in the covered bytes is imported once and whole, and no other line is. The
   imported lines are in the file's order.
 - A worker never gives away a line that it has committed, sent or begun. It gives just the tail that
   it was asked for, or nothing.
-- Each byte is in exactly one range of the map, and counts as covered only if an earlier run read it
-  or the store has the line that starts there, if there is one. A covered range has one reader, who
-  never changes, and no other worker commits lines for it.
-- A run's map shows as read just the covered bytes. A run that's given a map takes just those as
-  read, and makes one range of each unread row. No worker reads a line that the map showed as read.
+- Each byte is in exactly one range of the map, and the map shows just the covered bytes as read.
+- A run counts bytes as read only once the store has the lines that start in them. Each such range
+  has one reader, who never changes, and no other worker commits lines for it.
+- A run that carries on keeps what the last map showed as read, and no worker reads those lines
+  again. Each unread row of that map becomes one range to read.
+- An undamaged progress file is accepted only for a feed with the same SHA-256, and then gives back
+  the rows that were saved.
 - Once every byte is covered, the lines and the results are those of one reader of the whole file.
-- A progress file, as it was saved, is accepted only for a feed with the same SHA-256, and then
-  gives back the same rows.
-- The last covered line with an id is an addition if the catalog lacks that id, and a change if it
-  differs from the catalog's hotel in any field. Nothing else is either, and no id comes twice.
-- No hotel is removed until every byte is covered and every line of the file is understood. Then
-  each absent hotel is removed, once, unless the feed lists no hotels at all, or more are absent
-  than the limit.
+
+The results, without `--city`:
+- The catalog has just the ids that its file lists, and one with a garbled line is never accepted.
+- For each id, the last imported line counts. It's an addition if the catalog lacks that id, and a
+  change if any field differs. Nothing else is added or changed, and no id comes twice.
+- A hotel that any line of the feed lists is never removed. Only white space counts as a blank line.
+- No hotel is removed until every byte is covered and every line understood. Then each absent hotel
+  is removed, once, unless the feed lists no hotels at all, or more are absent than the limit.
 - An import removes all of the absent hotels or none, and never more than the limit, which is the
   one that was given, or else the default above.
-- A hotel that any line of the file lists is never removed. Only white space counts as a blank line.
-- If removals are withheld, the reason is true, and so are its numbers. An import exits with 0 just
-  if every byte was covered, every line understood, some hotel listed and the limit not passed.
-  Otherwise it's 1, or 2 if it failed.
-- The catalog has just the ids that its file lists, and one with a garbled line is never accepted.
-- The command compares the run with that catalog, and passes the results on to be listed, once and
-  unchanged, unless `--quiet` is given.
-- The catalog that's passed on to be saved has just the feed's hotels, each as its last line gives
-  it. Comparing the feed with those hotels finds no addition, change or removal.
-- The progress is saved before any result is printed. The catalog is saved only after they're
-  printed, and only if removals weren't withheld. A refusal does none of the three.
+- If removals are withheld, the reason is true, and so are its numbers.
+- The exit code is 2 if the import failed. Otherwise it's 1 if removals were withheld, and 0 if not.
+- These same results are sent to be printed, once, unless `--quiet` is given.
+- The new catalog has just the feed's hotels, each as its last line gives it. Comparing the feed
+  with it finds no addition, change or removal.
 
-With `--city`:
-- The additions, changes and removals, the limit, the reasons and the exit code follow those same
-  rules, for the catalog's and the feed's hotels in that city. Removals still need the whole file
-  covered and understood, and a hotel that any line lists, in any city, is never absent or removed.
+The results, with `--city`:
+- The same rules hold for the catalog's and the feed's hotels in that city. Removals still need the
+  whole feed covered and understood, and a hotel that the feed lists in any city is never removed.
 - A hotel that neither the catalog nor the feed has in that city is never added, changed or removed.
-- The catalog that's passed on to be saved has the feed's hotels in that city, lacks that city's
-  absent ones, and has every other hotel as it was. Comparing the same feed with it, for the same
-  city, finds nothing and withholds nothing.
+- The new catalog has the feed's hotels in that city, lacks that city's absent ones, and keeps every
+  other hotel. Comparing the same feed with it, for that city, finds nothing and withholds nothing.
 
-The proofs are about the results before they're printed, and about calls that return. They don't
-rule out a panic, or running out of memory. They take the JSON reader's word for what a line says.
+Saving, with or without `--city`:
+- The progress is saved before any result is printed. The catalog is saved only after they're
+  printed, and only if removals weren't withheld.
+- No result is printed and no file is saved if the progress file is refused, or if `--save-catalog`
+  is refused as the feed or the progress file. That isn't proved of other refusals, such as a
+  garbled catalog.
 
 ## What's only tested
 - That an import finishes while one worker lives, and that splitting makes it faster.
