@@ -722,3 +722,50 @@ test "after a kill or a disk fault, a city's catalog is old or new" with scenari
     expect read_file("catalog") == read_file("new")
   })
 }
+
+test "going city by city doesn't get round the limit on removals" with scenarios {
+  cities = List.filled_by(50, city => List.filled_by(11, n => {
+    in_city("c{city}", listing("h{city}-{n}"))
+  }))
+
+  catalog = cities.map(hotels => hotels.join("")).join("")
+  with_feed(cities.map(hotels => copy hotels[0]).join(""), () => {
+    write_file("catalog", catalog)
+    for city in 0..50 {
+      result = run_command("run catalog feed --city c{city} --save-catalog catalog")
+      expect result.stdout.lines().last()
+        == "0 added, 0 changed, removals withheld: 500 absent in all cities, over the limit of 55"
+      expect result.exit_code == 1 and not result.stdout.contains("remove ")
+    }
+
+    expect read_file("catalog") == catalog
+  })
+}
+
+test "the limit for all cities spares one with no absent hotel, or with --max-removals"
+    with scenarios {
+  with_feed(inn(1) + lima_inn(3, 250) + in_city("Bern", inn(14, 175)), () => {
+    lima = List.filled_by(6, index => lima_inn(3 + index)).join("")
+    rome = in_city("Rome", List.filled_by(5, index => inn(9 + index)).join(""))
+    write_file("catalog", inns(2) + lima + rome + in_city("Bern", inn(14)))
+    command = "{lone_run} --save-catalog catalog --city"
+    summary = lone_summary(172, 3) + "0 added"
+    change = in_city("Lima", "change {listing("h3", 250)}")
+    expect run_command("{command} Lima") == CommandResult {
+      exit_code: 1,
+      stdout: "{change}{summary}, 1 changed, "
+        + "removals withheld: 11 absent in all cities, over the limit of 10\n",
+    }
+
+    expect run_command("{command} Bern") == CommandResult {
+      stdout: "change {in_city("Bern", listing("h14", 175))}{summary}, 1 changed, 0 removed\n",
+    }
+
+    expect run_command("{command} Oslo --max-removals 1")
+      == CommandResult { stdout: "{removals(2, 2)}{summary}, 0 changed, 1 removed\n" }
+
+    // That leaves 10 absent in all.
+    expect run_command("{command} Lima")
+      == CommandResult { stdout: "{change}{removals(4, 8)}{summary}, 1 changed, 5 removed\n" }
+  })
+}
