@@ -309,6 +309,13 @@ pub proof fn city_harms_no_other(
   claim if catalog.has(id) and lines.any(line => lists(line, id)) { saved.has(id) }
 }
 
+// Unless the user sets a limit, going city by city can't remove what a whole import would withhold.
+pub proof fn city_heeds_whole_doubt(catalog: Catalog, lines: [Line], is_covered: Bool, city: Text) {
+  claim if compare(catalog, lines, is_covered).doubt is not none {
+    compare(catalog, lines, is_covered, none, city).removed.is_empty()
+  }
+}
+
 // Once all of a file's lines are imported, they say just what the file does.
 pub proof fn lines_speak_for_file(lines: [Line], bytes: List<u8>) {
   require feed.are_lines_of(lines, bytes, 0, bytes.size)
