@@ -23,7 +23,7 @@
 9. An import never removes more hotels than the limit, and removes all of the absent ones or none.
 10. When every byte is covered, every line understood, some hotel listed and the limit not passed,
     every absent hotel is removed, and the exit code is 0. With `--city`, the listed hotel, the
-    limit and the absent hotels are that city's.
+    limit and the absent hotels are that city's, and if it has any absent, rule 15 comes first.
 11. However often an import is stopped and carried on, rule 1 holds, no worker rereads a line that
     an earlier map showed as read, and the finished result is that of one unbroken run.
 12. A saved catalog holds just the feed's hotels, each as its last line gives it. With `--city`, it's
@@ -33,6 +33,8 @@
     if the program is killed.
 14. With `--city`, a hotel that neither the catalog nor the feed has in that city is never added,
     changed or removed. What's read, the map and the progress file don't depend on the city.
+15. Without `--max-removals`, a city's run removes nothing if a whole import of the same files would
+    withhold removals.
 
 ## Other rules
 - A feed with no hotels removes nothing.
@@ -51,7 +53,8 @@
 - Only LF ends a line. A CR before it, or a byte-order mark before a hotel, is skipped.
 - Controls, Unicode line breaks and direction marks in a hotel are printed as JSON escapes.
 - Only one reason is given for withholding removals: unread bytes first, then garbled lines, then a
-  feed with no hotels (or none in the named city), then more absent hotels than the limit.
+  feed with no hotels (or none in the named city), then more absent hotels than the limit, and last
+  more in all cities than the whole catalog's limit.
 - `--max-removals` is written in digits alone, with no sign or commas, and may be of any size.
 - A line takes 1 ms to import, and 20 ms more for each photo.
 - Workers report and commit every 100 ms, and pause at 1,000 unconfirmed lines.

@@ -10,7 +10,8 @@ pub type Doubt =
   | garbled_lines
   | no_hotels
   | no_hotels_in_city
-  | over_limit(absent_count: Size, limit: Size)  // The feed may have been cut between lines.
+  | over_limit(absent_count: Size, limit: Size)        // The feed may be cut between lines.
+  | over_whole_limit(absent_count: Size, limit: Size)  // The same, counting every city.
 
 pub data Changes {
   added: List<Frozen<Hotel>>,
@@ -128,6 +129,13 @@ fn find_doubt(lines: [Line], is_covered: Bool, listed: Catalog, city: Text?) -> 
   if city is none { :no_hotels } else { :no_hotels_in_city }
 }
 
+// A cut feed can leave each city within its own limit, so that only their total shows it.
+fn find_whole_excess(catalog: Catalog, listed: Catalog) -> Doubt? {
+  absent_count = catalog.count((id, _) => not listed.has(id))
+  limit = removal_limit(catalog, max_removals: none, city: none)
+  if absent_count > limit { :over_whole_limit(absent_count, limit) } else { none }
+}
+
 // `lines` are in the feed's order, and `is_covered` says that they're all of its lines. With a
 // `city`, only the hotels in that city are compared.
 pub fn compare(
@@ -173,17 +181,24 @@ pub fn compare(
   claim result.removed.size <= allowed
 
   // Once all is covered and understood, each absent hotel does go, unless the feed lists none or
-  // they're over the limit.
+  // they're over a limit.
   spec has_hotels = if city is none {
     any line in lines { line.entry is :hotel(_) }
   } else {
     any hotel: Frozen<Hotel> { wins(lines, hotel) and is_in(hotel, city) }
   }
 
+  spec absent_in_all = count_absent(catalog, lines, none)
+  spec allowed_in_all = removal_limit(catalog, none, none)
+  spec is_over_in_all = city is not none
+    and max_removals is none
+    and absent_count > 0
+    and absent_in_all > allowed_in_all
   claim if is_covered
       and lines.all(line => line.entry is not :garbled(_))
       and has_hotels
-      and absent_count <= allowed {
+      and absent_count <= allowed
+      and not is_over_in_all {
     every id, hotel in catalog {
       if is_in(hotel, city) {
         result.removed.has(id) or any line in lines { lists(line, id) }
@@ -205,7 +220,15 @@ pub fn compare(
       and count == absent_count
       and limit == allowed
       and count > limit
-    none => is_covered and is_understood and has_hotels and absent_count <= allowed
+    some(:over_whole_limit(count, limit)) => is_covered
+      and is_understood
+      and has_hotels
+      and absent_count <= allowed
+      and is_over_in_all
+      and count == absent_in_all
+      and limit == allowed_in_all
+    none =>
+      is_covered and is_understood and has_hotels and absent_count <= allowed and not is_over_in_all
   }
 
   // With no doubt, applying the changes brings the city up to date, or leaves just the listed
@@ -236,9 +259,11 @@ pub fn compare(
   limit = removal_limit(catalog, max_removals, city)
   if removed.size > limit {
     doubt = :over_limit(removed.size, limit)
-    removed.clear()
+  } else if city is not none and max_removals is none and not removed.is_empty() {
+    doubt = find_whole_excess(catalog, listed)
   }
 
+  if doubt is not none { removed.clear() }
   Changes { added, changed, removed, doubt }
 }
 

@@ -115,8 +115,11 @@ test "a city's default limit is a tenth of the catalog's hotels there, even thos
   catalog = catalog_of(numbered(119) + feed.read_all(listing("moved") + elsewhere))
   moved = feed.read_all(in_city("Lima", listing("moved")))
 
-  within = compare(catalog, numbered(107) + moved, is_covered: true, city: "Oslo")
+  lines = numbered(107) + moved
+  within = compare(catalog, lines + feed.read_all(elsewhere), is_covered: true, city: "Oslo")
   expect within.removed.size == 12 and within.doubt is none
+  expect compare(catalog, lines, is_covered: true, city: "Oslo")
+    == no_changes(:over_whole_limit(212, 32))
   expect compare(catalog, numbered(106) + moved, is_covered: true, city: "Oslo")
     == no_changes(:over_limit(13, 12))
 }

@@ -252,6 +252,20 @@ pub spec fn Cluster.count_absent(self, catalog: Catalog, city: Text?) -> Int {
   catalog.count((id, hotel) => is_in(hotel, city) and not feed.lists(@bytes, id))
 }
 
+// The city has an absent hotel, the user set no limit, and all the cities' absent hotels are over
+// the whole catalog's.
+pub spec fn Cluster.is_over_whole_limit(
+  self,
+  catalog: Catalog,
+  max_removals: Size?,
+  city: Text?,
+) -> Bool {
+  city is not none
+    and max_removals is none
+    and @count_absent(catalog, city) > 0
+    and @count_absent(catalog, none) > changes.removal_limit(catalog, none, none)
+}
+
 // Says how the catalog should change, if the import stops here.
 pub fn Cluster.conclude(
   self,
@@ -320,6 +334,7 @@ pub fn Cluster.conclude(
   // A doubt is true of the file and of what was covered, and there's one whenever there should be.
   spec is_whole = @is_covered() and feed.is_understood(@bytes) and @has_hotels(city)
   spec allowed = changes.removal_limit(catalog, max_removals, city)
+  spec is_over_in_all = @is_over_whole_limit(catalog, max_removals, city)
   claim match result.changes.doubt {
     some(:unread_bytes) => not @is_covered()
     some(:garbled_lines) => @is_covered() and not feed.is_understood(@bytes)
@@ -329,7 +344,12 @@ pub fn Cluster.conclude(
       and (result.changes.doubt == :no_hotels) == (city is none)
     some(:over_limit(count, limit)) =>
       is_whole and count == @count_absent(catalog, city) and limit == allowed and count > limit
-    none => is_whole and @count_absent(catalog, city) <= allowed
+    some(:over_whole_limit(count, limit)) => is_whole
+      and @count_absent(catalog, city) <= allowed
+      and is_over_in_all
+      and count == @count_absent(catalog, none)
+      and limit == changes.removal_limit(catalog, none, none)
+    none => is_whole and @count_absent(catalog, city) <= allowed and not is_over_in_all
   }
 
   // With no doubt, each of the city's hotels that the file leaves out is removed, once. No other

@@ -188,7 +188,8 @@ fn run_import(options: Import) -> u8 {
   claim if succeeds { result <= 1 }
 
   // The code is 0 just if all of the feed's file was covered and understood, lists a hotel, and
-  // leaves out no more of the catalog's than the limit. With --city, only hotels there count.
+  // leaves out no more of the catalog's than the limit. With --city, only hotels there count,
+  // except toward the whole catalog's limit.
   claim if succeeds {
     last io.read(path, _) returned bytes
       and path == options.feed.path()
@@ -200,7 +201,12 @@ fn run_import(options: Import) -> u8 {
           and feed.is_understood(bytes)
           and run.cluster.has_hotels(options.city)
           and run.cluster.count_absent(catalog, options.city)
-            <= changes.removal_limit(catalog, options.max_removals?.count, options.city))
+            <= changes.removal_limit(catalog, options.max_removals?.count, options.city)
+          and not run.cluster.is_over_whole_limit(
+            catalog,
+            options.max_removals?.count,
+            options.city,
+          ))
   }
 
   // It's that run which is compared, and with the catalog, the limit and the city that were named.

@@ -4,6 +4,7 @@ import random
 import ./changes { Changes, Doubt }
 import ./faults { Crash, Isolation }
 import ./feed
+import ./fixtures { in_city, listing }
 import ./history { History }
 import ./simulation { Plan, Simulation }
 
@@ -271,4 +272,42 @@ test "however often it's stopped, an import rereads nothing and ends as an unbro
   }
 
   expect not is_read.has(false)
+}
+
+// Passing a default limit takes more than five ids, so here a city's hotels are only counted.
+type Few = Int where 0 <= it <= 14
+type Many = Int where 1 <= it <= 130
+type Town { staying: Many, moving: Few, absent: Few }
+type Towns = List<Town> where it.size <= 5
+
+fn Town.size(self) -> Int { @staying + @moving + @absent }
+
+fn expected_excess(town: Town, towns: [Town], chosen: Few?) -> Doubt? {
+  own_limit = chosen else max(town.size() / 10, 10)
+  if town.absent > own_limit { return :over_limit(town.absent, own_limit) }
+  if chosen is not none or town.absent == 0 { return none }
+  absent = towns.sum(other => other.absent)
+  limit = max(towns.sum(other => other.size()) / 10, 10)
+  if absent > limit { :over_whole_limit(absent, limit) } else { none }
+}
+
+test "a city keeps to its own limit, and then to the whole catalog's" (towns: Towns, chosen: Few) {
+  var known = "", supplied = ""
+  for index, town in towns {
+    hotels = List.filled_by(town.size(), n => listing("h{index}-{n}"))
+    known.add(in_city("c{index}", hotels.join("")))
+    supplied.add(in_city("c{index}", hotels.first_items(town.staying).join("")))
+    supplied.add(in_city("c{index + 1}", hotels.last_items(town.moving).join("")))
+  }
+
+  catalog = changes.catalog_of(feed.read_all(known))
+  lines = feed.read_all(supplied)
+  limits: List<Few?> = [none, chosen]
+  for index, town in towns {
+    for limit in limits {
+      found = changes.compare(catalog, lines, true, limit, "c{index}")
+      expect found.doubt == expected_excess(town, towns, limit)
+      expect found.removed.size == if found.doubt is none { town.absent } else { 0 }
+    }
+  }
 }

@@ -99,5 +99,7 @@ fn describe_doubt(doubt: Doubt) -> Text {
     :no_hotels_in_city => "the feed lists no hotels in that city"
     :over_limit(absent_count, limit) =>
       "{absent_count.with_commas()} absent, over the limit of {limit.with_commas()}"
+    :over_whole_limit(absent_count, limit) =>
+      "{absent_count.with_commas()} absent in all cities, over the limit of {limit.with_commas()}"
   }
 }
