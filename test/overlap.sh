@@ -1,0 +1,28 @@
+#!/bin/sh
+# Changes the files of the built program, $PROGRAM, while it runs. It runs in an empty folder.
+set -eu
+
+"$PROGRAM" sample catalog > catalog
+"$PROGRAM" sample feed > feed
+{ cat feed; echo '{"id":"newest","name":"Inn","city":"Lima","price_cents":100}'; } > newer
+mkfifo slow
+
+# overtaken FILE [OPTION...] holds a run at its feed until Lima's run has saved to the same FILE.
+overtaken() {
+  "$PROGRAM" run catalog slow --save-catalog "$@" > out 2> error &
+  {
+    "$PROGRAM" run catalog newer --city Lima --save-catalog "$1" > /dev/null
+    cp "$1" lima
+    cat feed
+  } > slow
+  code=0
+  wait $! || code=$?
+  cmp "$1" lima
+  test "$code" = 2
+  test "$(cat error)" = "feedsplit: \"$1\": it has changed since it was read"
+  tail -n 1 out | grep -q ' removed$'
+}
+
+overtaken new --city Oslo
+overtaken new --city Oslo  # This time Lima's run saves the bytes that were there already.
+overtaken catalog
