@@ -1,6 +1,8 @@
 // These tests run the real main on a simulated machine.
 import sim
-import server/scenarios { CommandResult, read_file, read_file_bytes, run_command, write_file }
+import server/scenarios {
+  CommandResult, read_file, read_file_bytes, remove_file, run_command, write_file,
+}
 import ./fixtures { in_city, listing }
 
 fn with_feed(feed: Str, scene: fn()) {
@@ -767,5 +769,72 @@ test "the limit for all cities spares one with no absent hotel, or with --max-re
     // That leaves 10 absent in all.
     expect run_command("{command} Lima")
       == CommandResult { stdout: "{change}{removals(4, 8)}{summary}, 1 changed, 5 removed\n" }
+  })
+}
+
+fn changed_message(file: Str) -> Text {
+  "feedsplit: \"{file}\": it has changed since it was read\n"
+}
+
+// Pauses a run at each of its file operations after the first, which is when it begins. Meanwhile
+// Lima's run saves to the same file.
+fn expect_no_save_undone(file: Str, options: Str) {
+  command = "run catalog feed --save-catalog"
+  expect run_command("{command} alone {options}").exit_code == 0
+
+  operation = each(2..=60)
+  (slow, meanwhile) = sim.pause_at_file_operation(
+    operation,
+    1s,
+    () => run_command("{command} {file} {options}"),
+    _ => (read_file(file), run_command("{command} {file} --city Lima"), read_file(file)),
+  )
+
+  if operation == 60 { expect meanwhile is none }  // So no operation was left out.
+  (before_lima, lima, after_lima) = meanwhile else return
+  expect read_file(file) == if lima.exit_code == 0 { after_lima } else { read_file("alone") }
+
+  // Just one gives way, unless the slow run had saved before Lima's began.
+  failures = [slow, lima].filter(result => result.exit_code != 0)
+  expect failures.size == Int(before_lima != read_file("alone"))
+  for result in failures {
+    expect (result.exit_code, result.stderr) == (2, changed_message(file))
+    expect result.stdout.ends_with(" removed\n")
+  }
+}
+
+test "no save undoes one that was made after its command began" with scenarios {
+  with_two_cities(() => expect_no_save_undone(each("catalog", "new"), each("", "--city Oslo")))
+}
+
+test "no save undoes one that wrote the same bytes again" with scenarios {
+  with_two_cities(() => {
+    expect run_command("run catalog feed --save-catalog new --city Lima").exit_code == 0
+    expect_no_save_undone("new", each("", "--city Oslo"))
+  })
+}
+
+test "a file that's created, edited or deleted during the import is left alone" with scenarios {
+  (file, is_deleted) = each(("new", false), ("other", false), ("other", true))
+  command = "run catalog feed {each("", "--city Oslo")}"
+  operation = each(2..=50)
+  with_two_cities(() => {
+    write_file("other", inn(1))
+    (result, was_importing) = sim.pause_at_file_operation(
+      operation,
+      1s,
+      () => run_command("{command} --progress p --save-catalog {file}"),
+      _ => {
+        if is_deleted { remove_file(file) } else { write_file(file, inn(2)) }
+        read_file_bytes("p") is none
+      },
+    )
+
+    if operation == 50 { expect was_importing != true }  // So no operation was left out.
+    if was_importing != true { return }
+    expect read_file(file) == if is_deleted { none } else { inn(2) }
+    expect result
+      == CommandResult { ..run_command(command), exit_code: 2, stderr: changed_message(file) }
+    expect run_command("{command} --progress p").stdout.contains("run 2 began with 228 bytes")
   })
 }
