@@ -35,6 +35,7 @@
     changed or removed. What's read, the map and the progress file don't depend on the city.
 15. Without `--max-removals`, a city's run removes nothing if a whole import of the same files would
     withhold removals.
+16. No save of a catalog undoes one that was made after its command began.
 
 ## Other rules
 - A feed with no hotels removes nothing.
@@ -73,8 +74,9 @@
 - `--save-catalog` is refused for the feed or the progress file before anything is imported, even
   if the progress file doesn't exist yet. A hard or symbolic link to either counts as that file.
 - Commands that share a progress file take turns: the second waits, and then carries on.
-- With `--city`, the catalog can't be saved over a file that has changed since the command began,
-  since that could undo another city's results.
+- A command begins when it first looks at the `--save-catalog` file, before any other. If that's an
+  ordinary file, it has to be readable. It has changed if its bytes or its modification time differ,
+  or another file has taken its name, so a save of the same bytes counts.
 - If the results can't be printed, or the pipe is closed, no catalog is saved. If the catalog can't
   be saved, the results and the progress stand, and the exit code is 2.
 - So that a run ends in reasonable time, it starts with at most 1,000 workers, loses at most 90% of

@@ -1,9 +1,9 @@
 // The command line.
 import cli
-import file_changes { Snapshot }
 import file_details
 import io
 import system
+import ./catalog_file
 import ./changes { Catalog }
 import ./cluster { Cluster }
 import ./coordinator { MinTail }
@@ -133,24 +133,6 @@ fn refuse_overwriting(options: Import) {
   }
 }
 
-// A city's run writes the other cities back as it read them, which would undo any that were saved
-// meanwhile. So before it reads the catalog, it notes what's in the file that it will replace.
-fn snapshot_destination(options: Import) -> Snapshot? {
-  if options.city is none { return none }
-  path = try options.save_catalog?.path()
-  if io.stat(path)?.kind == :file { file_changes.snapshot(path) } else { none }
-}
-
-fn save_catalog(path: Path, catalog: Catalog, destination: Snapshot?) {
-  if destination is some(snapshot) {
-    var contents = List<u8>()
-    report.list_catalog(catalog, line => contents.extend(line))
-    snapshot.replace_if_unchanged(path, contents)
-  } else {
-    io.save_with(path, add => report.list_catalog(catalog, add))
-  }
-}
-
 // Makes the next run of the import that this file keeps, and saves it there. Commands that share
 // the file take turns, so that none undoes another's work.
 fn carry_on(path: Path, bytes: [u8], plan: Plan) -> Simulation {
@@ -229,7 +211,7 @@ fn run_import(options: Import) -> u8 {
   // A catalog is saved only after the results are printed, and only if removals weren't withheld.
   // It has just the feed's hotels, or with --city just that city is updated. It goes where it was
   // asked for, once that has been checked.
-  claim before save_catalog(path, saved, _) {
+  claim before catalog_file.save(path, saved, _) {
     io.with_stdout returned _
       and last Cluster.conclude returned outcome
       and outcome.changes.doubt is none
@@ -242,8 +224,14 @@ fn run_import(options: Import) -> u8 {
       and refuse_overwriting(options) returned _
   }
 
+  // The file that it replaces is compared with what was there before the catalog was read.
+  claim before catalog_file.baseline(_) { read_catalog never called }
+  claim before catalog_file.save(path, _, since) {
+    last catalog_file.baseline(path) returned found and identical(since, found)
+  }
+
   claim if succeeds {
-    save_catalog.calls.size == Int(result == 0 and options.save_catalog is not none)
+    catalog_file.save.calls.size == Int(result == 0 and options.save_catalog is not none)
   }
 
   // With --progress, nothing is printed until that's saved. A refusal comes before either.
@@ -256,8 +244,8 @@ fn run_import(options: Import) -> u8 {
     fail cli.invalid("feedsplit", "--crash and --isolate need a worker that exists")
   }
 
+  baseline = options.save_catalog.map(file => catalog_file.baseline(file.path()))
   refuse_overwriting(options)
-  destination = snapshot_destination(options)
   catalog = read_catalog(options.catalog)
   bytes = io.read(options.feed.path())
   run = if options.progress is some(file) {
@@ -275,8 +263,8 @@ fn run_import(options: Import) -> u8 {
   })
 
   if outcome.changes.doubt is not none { return 1 }
-  if options.save_catalog is some(file) {
-    save_catalog(file.path(), changes.apply(catalog, outcome.changes), destination)
+  if options.save_catalog is some(file) and baseline is some(since) {
+    catalog_file.save(file.path(), changes.apply(catalog, outcome.changes), since)
   }
 
   0
@@ -293,7 +281,7 @@ fn perform(command: Command) -> u8 {
 }
 
 fn main() -> u8 {
-  claim never uses files except [files.read, carry_on, save_catalog]
+  claim never uses files except [files.read, carry_on, catalog_file.save]
   claim after cli.read<Command> returned :run(options) { run_import(options) called }
   claim every run_import returned code { result == code }
   claim if run_import failed { result == 2 }

@@ -49,3 +49,13 @@ if [ -w /dev/full ]; then
   test "$code" = 2
   test ! -e new
 fi
+
+# A catalog can be saved to /dev/null, but not to a pipe.
+"$PROGRAM" run catalog feed -q --save-catalog /dev/null > expected
+mkfifo pipe
+code=0
+"$PROGRAM" run catalog feed -q --save-catalog pipe > out 2> error || code=$?
+test "$code" = 2
+test -p pipe
+cmp out expected
+grep -q "it's a pipe" error

@@ -26,3 +26,13 @@ overtaken() {
 overtaken new --city Oslo
 overtaken new --city Oslo  # This time Lima's run saves the bytes that were there already.
 overtaken catalog
+
+# An edit is noticed even if it keeps the file's size and time.
+sed s/Lima/Rome/ new > edited
+touch -r new edited
+"$PROGRAM" run catalog slow --save-catalog new > out 2> error &
+{ cp -p edited new; cat feed; } > slow
+code=0
+wait $! || code=$?
+test "$code" = 2
+cmp new edited
