@@ -838,3 +838,17 @@ test "a file that's created, edited or deleted during the import is left alone" 
     expect run_command("{command} --progress p").stdout.contains("run 2 began with 228 bytes")
   })
 }
+
+test "a feed that's still arriving is refused" with scenarios {
+  with_feed(listing("a"), () => {
+    (result, _) = sim.pause_at_file_operation(
+      12,  // The feed has been read, and the progress file is being opened.
+      1s,
+      () => run_command("run catalog feed --progress p"),
+      _ => write_file("feed", listing("a") + listing("b") + listing("c")),
+    )
+
+    expect not result.stdout.contains("remove ")
+    expect result.exit_code == 2 and result.stdout == "" and read_file_bytes("p") is none
+  })
+}
