@@ -133,6 +133,17 @@ fn refuse_overwriting(options: Import) {
   }
 }
 
+// Unless the feed wasn't an ordinary file, it was seen to have the size that was read, after the
+// workers had stopped.
+spec fn has_feed_held_still(file: cli.File) -> Bool {
+  (any io.stat(path) returned some(stat) { path == file.path() and stat.kind != :file })
+    or after simulation.run returned run {
+      any io.stat(path) returned some(stat) {
+        path == file.path() and stat.size == run.cluster.bytes.size
+      }
+    }
+}
+
 // Makes the next run of the import that this file keeps, and saves it there. Commands that share
 // the file take turns, so that none undoes another's work.
 fn carry_on(path: Path, bytes: [u8], plan: Plan) -> Simulation {
@@ -238,6 +249,10 @@ fn run_import(options: Import) -> u8 {
   claim before io.with_stdout(_) { options.progress is none or carry_on returned _ }
   claim if fails Refusal(_) { io.with_stdout never called and not io.update returned _ }
   claim if options.progress is none { carry_on never called }
+
+  // Nothing is printed from a feed whose file had changed size by the time that the workers
+  // stopped.
+  claim before io.with_stdout(_) { has_feed_held_still(options.feed) }
 
   plan = options.plan()
   if not plan.is_valid() {

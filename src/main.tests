@@ -852,3 +852,56 @@ test "a feed that's still arriving is refused" with scenarios {
     expect result.exit_code == 2 and result.stdout == "" and read_file_bytes("p") is none
   })
 }
+
+test "a feed that grows, shrinks or goes is refused from its reading until the workers stop"
+    with scenarios {
+  text: Text? = each(slow_feed() + inn(4), slow_feed() + "\n", inn(2), "", none)
+  later = text.map(lines => copy lines.bytes)
+  progress = each("", "--progress fresh", "--progress p")
+  command = "run catalog feed --save-catalog catalog {progress}"
+  refusal = CommandResult { exit_code: 2, stderr: "feedsplit: feed: changed during the import\n" }
+  with_slow_feed(() => {
+    _ = run_command("run catalog feed {stopping} --progress p")
+    before = read_outputs()
+    of_old = (run_command(command), read_outputs())
+    put_files(before + [("feed", later)])
+    of_new = (run_command(command), read_outputs())
+
+    var endings = List<Text>()
+    for operation in 1..=100 {
+      put_files(before + [("feed", slow_feed().into_bytes())])
+      (result, change) = sim.pause_at_file_operation(
+        operation,
+        1s,
+        () => run_command(command),
+        _ => put_files([("feed", later)]),
+      )
+
+      ending = (result, read_outputs())
+      endings.push(
+        if ending == of_old {
+          "old"
+        } else if ending == of_new {
+          "new"
+        } else {
+          expect ending == (refusal, before)
+          "refused"
+        }
+      )
+      if change is none { break }
+    }
+
+    endings.dedup()
+    expect endings == ["new", "refused", "old"]
+  })
+}
+
+fn read_outputs() -> List<(Text, List<u8>?)> {
+  ["catalog", "fresh", "p"].map(name => ("{name}", read_file_bytes(name)))
+}
+
+fn put_files(files: [(Text, List<u8>?)]) {
+  for (name, contents) in files {
+    if contents is some(bytes) { write_file(name, bytes) } else { remove_file(name) }
+  }
+}
