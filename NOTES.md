@@ -36,6 +36,8 @@
 15. Without `--max-removals`, a city's run removes nothing if a whole import of the same files would
     withhold removals.
 16. No save of a catalog undoes one that was made after its command began.
+17. A feed that was an ordinary file is refused if, when the workers stop, it's gone or has another
+    size than was read.
 
 ## Other rules
 - A feed with no hotels removes nothing.
@@ -46,7 +48,9 @@
   Until then it counts toward its old city's default limit on removals.
 - Additions and changes don't wait for the whole file.
 - A line describes the whole hotel, so one without `photos` has none, whatever the catalog had.
-- Only workers crash. The coordinator and the store don't, and the feed doesn't change meanwhile.
+- Only workers crash. The coordinator and the store don't.
+- The feed's size is checked whenever the workers stop, even at a deadline or with nothing to read.
+  It's looked up by its name, so a feed that was renamed is gone.
 - A crashed worker never returns. One that restarts is a new worker, added by `--join`.
 - Messages carry everything but the final read of the store's lines, which takes no time.
 - A blank line is understood. A line with an unknown, missing or repeated field, an empty id or a

@@ -133,21 +133,36 @@ fn refuse_overwriting(options: Import) {
   }
 }
 
-// Unless the feed wasn't an ordinary file, it was seen to have the size that was read, after the
-// workers had stopped.
-spec fn has_feed_held_still(file: cli.File) -> Bool {
-  (any io.stat(path) returned some(stat) { path == file.path() and stat.kind != :file })
-    or after simulation.run returned run {
-      any io.stat(path) returned some(stat) {
-        path == file.path() and stat.size == run.cluster.bytes.size
-      }
+// Where the feed comes from. A pipe or a device is a stream, and has no size to check.
+type Source { file: cli.File, is_stream: Bool }
+
+fn Source.new(file: cli.File) -> Source {
+  Source { file, is_stream: io.stat(file.path()) is some(stat) and stat.kind != :file }
+}
+
+// A feed that's still arriving would pass for a shorter one.
+fn Source.refuse_if_resized(self, size_read: Size) {
+  if @is_stream { return }
+  stat = io.stat(@file.path())
+  if stat?.kind != :file or stat?.size != size_read {
+    fail Refusal { file: @file, reason: "changed during the import" }
+  }
+}
+
+// After the workers had stopped, the file was seen to have the size that they read.
+spec fn is_size_confirmed(file: cli.File) -> Bool {
+  after simulation.run returned run {
+    any io.stat(path) returned some(stat) {
+      path == file.path() and stat.size == run.cluster.bytes.size
     }
+  }
 }
 
 // Makes the next run of the import that this file keeps, and saves it there. Commands that share
 // the file take turns, so that none undoes another's work.
-fn carry_on(path: Path, bytes: [u8], plan: Plan) -> Simulation {
+fn carry_on(path: Path, source: Source, bytes: [u8], plan: Plan) -> Simulation {
   claim if succeeds { io.update(path, _, _, _) returned _ }
+  claim if succeeds and not source.is_stream { is_size_confirmed(source.file) }
 
   // What's saved is the run's own map.
   claim before progress_file.encode(history, fed) {
@@ -169,6 +184,7 @@ fn carry_on(path: Path, bytes: [u8], plan: Plan) -> Simulation {
     history = if saved is some(contents) { progress_file.decode(contents, bytes) } else { none }
     run = simulation.run(bytes, plan, history)
     contents = progress_file.encode(run.cluster.history(), bytes)
+    source.refuse_if_resized(bytes.size)
     latest = run
     contents
   })
@@ -252,7 +268,11 @@ fn run_import(options: Import) -> u8 {
 
   // Nothing is printed from a feed whose file had changed size by the time that the workers
   // stopped.
-  claim before io.with_stdout(_) { has_feed_held_still(options.feed) }
+  claim before io.with_stdout(_) {
+    is_size_confirmed(options.feed) or any io.stat(path) returned some(stat) {
+      path == options.feed.path() and stat.kind != :file
+    }
+  }
 
   plan = options.plan()
   if not plan.is_valid() {
@@ -262,13 +282,16 @@ fn run_import(options: Import) -> u8 {
   baseline = options.save_catalog.map(file => catalog_file.baseline(file.path()))
   refuse_overwriting(options)
   catalog = read_catalog(options.catalog)
+  source = Source(options.feed)
   bytes = io.read(options.feed.path())
   run = if options.progress is some(file) {
-    carry_on(file.path(), bytes, plan) catch progress_file.Problem(problem) {
+    carry_on(file.path(), source, bytes, plan) catch progress_file.Problem(problem) {
       fail Refusal { file, reason: problem.message }
     }
   } else {
-    simulation.run(bytes, plan)
+    fresh = simulation.run(bytes, plan)
+    source.refuse_if_resized(fresh.cluster.bytes.size)
+    fresh
   }
 
   outcome = run.cluster.conclude(catalog, options.max_removals?.count, options.city)

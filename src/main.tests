@@ -842,7 +842,7 @@ test "a file that's created, edited or deleted during the import is left alone" 
 test "a feed that's still arriving is refused" with scenarios {
   with_feed(listing("a"), () => {
     (result, _) = sim.pause_at_file_operation(
-      12,  // The feed has been read, and the progress file is being opened.
+      6,  // The feed has been read, and the progress file is being opened.
       1s,
       () => run_command("run catalog feed --progress p"),
       _ => write_file("feed", listing("a") + listing("b") + listing("c")),

@@ -36,3 +36,12 @@ code=0
 wait $! || code=$?
 test "$code" = 2
 cmp new edited
+
+# A feed from a pipe has no size to check, even if the pipe is gone before the workers stop.
+"$PROGRAM" run catalog feed > expected
+cat feed | "$PROGRAM" run catalog /dev/stdin | cmp - expected
+"$PROGRAM" run catalog /dev/stdin < feed | cmp - expected
+"$PROGRAM" run catalog slow > out &
+{ rm slow; cat feed; } > slow
+wait $!
+cmp out expected
