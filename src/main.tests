@@ -905,3 +905,20 @@ fn put_files(files: [(Text, List<u8>?)]) {
     if contents is some(bytes) { write_file(name, bytes) } else { remove_file(name) }
   }
 }
+
+test "a hotel that moves is a change in its new city, and nothing in its old one" with scenarios {
+  with_feed(lima_inn(1) + inn(2) + lima_inn(3, 250) + lima_inn(4), () => {
+    write_file("catalog", inns(2) + lima_inn(3))
+    command = "{lone_run} --save-catalog catalog --city"
+    expect run_command("{command} Oslo")
+      == CommandResult { stdout: lone_summary(228, 4) + "0 added, 0 changed, 0 removed\n" }
+
+    lima = in_city("Lima", "add {listing("h4")}change {listing("h1")}change {listing("h3", 250)}")
+    expect run_command("{command} Lima")
+      == CommandResult { stdout: lima + lone_summary(228, 4) + "1 added, 2 changed, 0 removed\n" }
+    expect read_file("catalog")
+      == in_city("Lima", listing("h1"))
+        + listing("h2")
+        + in_city("Lima", listing("h3", 250) + listing("h4"))
+  })
+}
