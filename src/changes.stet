@@ -341,6 +341,21 @@ pub proof fn city_heeds_whole_doubt(catalog: Catalog, lines: [Line], is_covered:
   }
 }
 
+// A city's additions and changes are just those of a whole import whose hotel is in that city.
+pub proof fn city_agrees_with_whole(
+  catalog: Catalog,
+  lines: [Line],
+  is_covered: Bool,
+  limit: Size?,
+  city: Text,
+  hotel: Frozen<Hotel>,
+) {
+  spec whole = compare(catalog, lines, is_covered, limit)
+  spec found = compare(catalog, lines, is_covered, limit, city)
+  claim found.added.has(hotel) == (whole.added.has(hotel) and hotel.city == city)
+  claim found.changed.has(hotel) == (whole.changed.has(hotel) and hotel.city == city)
+}
+
 // Once all of a file's lines are imported, they say just what the file does.
 pub proof fn lines_speak_for_file(lines: [Line], bytes: List<u8>) {
   require feed.are_lines_of(lines, bytes, 0, bytes.size)
