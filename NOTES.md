@@ -1,10 +1,7 @@
 # Notes
 
 ## Open questions
-- **What should `--city` show for a hotel that the feed moves to another city?** Comparing only the
-  old city's hotels, as the ticket says, would remove it, which rule 4 forbids. So its old city's
-  run shows nothing for it, and leaves it as it is. Its new city's run shows an `add`, as the ticket
-  says, though the catalog has that id elsewhere. Would a `change` suit the lines' readers better?
+None.
 
 ## Rules that must always hold
 1. Every line is imported once, and whole, even when a split falls inside it.
@@ -17,7 +14,7 @@
 6. While one worker lives and some messages get through, the import finishes, with the same
    additions, changes and removals as one reader would find alone.
 7. The additions and changes are just those of each id's last covered line. With `--city`, they're
-   those of such lines in that city, compared with the catalog's hotels in that city.
+   just those of a whole import whose hotel is in that city.
 8. An import exits with 0 only if removals weren't withheld. A reason for withholding is true, and
    so are its numbers.
 9. An import never removes more hotels than the limit, and removes all of the absent ones or none.

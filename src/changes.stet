@@ -145,18 +145,18 @@ pub fn compare(
   max_removals: Size? = none,
   city: Text? = none,
 ) -> Changes {
-  // Each id's last line, if it's in the city, is an addition if the catalog lacks the id there, and
-  // a change if it differs from what the catalog has. Nothing else is either, whatever the doubt.
+  // Each id's last line, if it's in the city, is an addition if the catalog lacks the id, and a
+  // change if it differs from what the catalog has. Nothing else is either, whatever the doubt.
   claim every hotel: Frozen<Hotel> {
     result.added.has(hotel)
-      == (wins(lines, hotel) and is_in(hotel, city) and not has_in(catalog, hotel.id, city))
+      == (wins(lines, hotel) and is_in(hotel, city) and not catalog.has(hotel.id))
   }
 
   claim every hotel: Frozen<Hotel> {
     result.changed.has(hotel)
       == (wins(lines, hotel)
         and is_in(hotel, city)
-        and has_in(catalog, hotel.id, city)
+        and catalog.has(hotel.id)
         and catalog.get(hotel.id) != hotel)
   }
 
@@ -242,15 +242,14 @@ pub fn compare(
     invariant has_distinct_ids(added) and has_distinct_ids(changed)
     invariant every seen: Frozen<Hotel> {
       is_done = listed.get(seen.id) == seen and not _rest.has(seen.id) and is_in(seen, city)
-      added.has(seen) == (is_done and not has_in(catalog, seen.id, city))
-        and changed.has(seen)
-          == (is_done and has_in(catalog, seen.id, city) and catalog.get(seen.id) != seen)
+      added.has(seen) == (is_done and not catalog.has(seen.id))
+        and changed.has(seen) == (is_done and catalog.has(seen.id) and catalog.get(seen.id) != seen)
     }
 
     if not is_in(hotel, city) { continue }
     match catalog.get(id) {
-      some(known) if is_in(known, city) => if known != hotel { changed.push(hotel) }
-      else => added.push(hotel)
+      some(known) => if known != hotel { changed.push(hotel) }
+      none => added.push(hotel)
     }
   }
 
@@ -267,8 +266,8 @@ pub fn compare(
   Changes { added, changed, removed, doubt }
 }
 
-// A hotel that stays keeps its place, even if it's added to another city. The other additions
-// follow in their order.
+// A hotel that stays keeps its place, even if it moves to another city. The additions follow in
+// their order.
 pub fn apply(take catalog: Catalog, changes: Changes) -> Catalog {
   claim every id: Text {
     if (changes.added + changes.changed).any(hotel => hotel.id == id) {

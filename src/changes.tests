@@ -86,13 +86,13 @@ fn no_changes(doubt: Doubt? = none) -> Changes {
   Changes { added: [], changed: [], removed: [], doubt }
 }
 
-test "a hotel that moves isn't absent from its old city, and is added to its new one" {
+test "a hotel that moves isn't absent from its old city, and is a change in its new one" {
   known = listing("a") + listing("b")
   text = listing("a") + in_city("Lima", listing("b"))
   expect compare_city("Oslo", known, text, max_removals: 0) == no_changes()
 
   arrived = compare_city("Lima", known, text)
-  expect ids(arrived.added) == "b" and arrived.changed.is_empty() and arrived.removed.is_empty()
+  expect ids(arrived.changed) == "b" and arrived.added.is_empty() and arrived.removed.is_empty()
 }
 
 test "a repeated id is in the city of its last line" {

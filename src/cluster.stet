@@ -291,18 +291,15 @@ pub fn Cluster.conclude(
         == changes.compare(catalog, feed.read_all(@bytes), true, max_removals, city)
   }
 
-  // Each id's last covered line, if it's in the city, is an addition if the catalog lacks the id
-  // there, and a change if it differs from the catalog's. Nothing else is, and no id comes twice.
+  // Each id's last covered line, if it's in the city, is an addition if the catalog lacks the id,
+  // and a change if it differs from the catalog's. Nothing else is, and no id comes twice.
   claim every hotel: Frozen<Hotel> {
-    result.changes.added.has(hotel)
-      == (@is_latest_in(hotel, city) and not has_in(catalog, hotel.id, city))
+    result.changes.added.has(hotel) == (@is_latest_in(hotel, city) and not catalog.has(hotel.id))
   }
 
   claim every hotel: Frozen<Hotel> {
     result.changes.changed.has(hotel)
-      == (@is_latest_in(hotel, city)
-        and has_in(catalog, hotel.id, city)
-        and catalog.get(hotel.id) != hotel)
+      == (@is_latest_in(hotel, city) and catalog.has(hotel.id) and catalog.get(hotel.id) != hotel)
   }
 
   claim changes.has_distinct_ids(result.changes.added)

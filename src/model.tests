@@ -108,7 +108,7 @@ fn expected_doubt(
 fn expected_verdicts(known: [Row], supplied: [Row], may_remove: Bool, city: Text?) -> List<Text> {
   var verdicts = List<Text>()
   for id in Id.all {
-    match (latest(known, id, city), latest(supplied, id, city)) {
+    match (latest(known, id), latest(supplied, id, city)) {
       (none, none) => {}
       (none, some(new)) => verdicts.push("add {new.to_json()}")
       (some(_), none) => if may_remove and is_absent(known, supplied, id, city) {
@@ -145,6 +145,7 @@ fn expect_outcome(
   limit: Limit?,
 ) {
   catalog = changes.catalog_of(feed.read_all(known.map(row => row.to_json()).join("\n")))
+  whole = run.cluster.conclude(catalog, limit).changes
   for city in cities {
     outcome = run.cluster.conclude(catalog, limit, city)
     found = outcome.changes.added.map(hotel => "add {json.encode(hotel)}")
@@ -154,6 +155,11 @@ fn expect_outcome(
     doubt = expected_doubt(known, seen, is_covered, limit else 10, city)
     expect outcome.changes.doubt == doubt
     expect found.sorted() == expected_verdicts(known, rows_of(seen), doubt is none, city)
+    if city is some(name) {
+      expect outcome.changes.added == whole.added.filter(hotel => hotel.city == name)
+      expect outcome.changes.changed == whole.changed.filter(hotel => hotel.city == name)
+    }
+
     expect outcome.lines.map(line => (line.start, line.end - line.start, line.entry is :garbled(_)))
       == seen.map(line => (line.start, line.text.size, line.meaning is :garbled))
     if doubt is none {
