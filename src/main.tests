@@ -922,3 +922,48 @@ test "a hotel that moves is a change in its new city, and nothing in its old one
         + in_city("Lima", listing("h3", 250) + listing("h4"))
   })
 }
+
+test "an option that takes one value is refused if it's given twice" with scenarios {
+  (command, option, first, second) = each(
+    ("run catalog feed --save-catalog catalog", "--city", "Oslo", "Lima"),
+    ("run catalog feed --save-catalog catalog", "--max-removals", "5", "6"),
+    ("run catalog feed", "--save-catalog", "catalog", "fresh"),
+    ("run catalog feed", "--progress", "p", "fresh"),
+    ("run catalog feed", "--workers", "4", "2"),
+    ("run catalog feed", "--min-tail", "1", "2"),
+    ("run catalog feed", "--seed", "1", "2"),
+    ("run catalog feed", "--delay", "1s", "2s"),
+    ("run catalog feed", "--loss", "1", "2"),
+    ("run catalog feed", "--repeats", "1", "2"),
+    ("run catalog feed", "--deadline", "1s", "2s"),
+    ("sample feed", "--hotels", "1", "2"),
+    ("sample feed", "--seed", "1", "2"),
+  )
+
+  with_two_cities(() => {
+    before = read_outputs()
+    for again in [" {second}", " {first}", "={second}"] {
+      result = run_command("{command} {option} {first} {option}{again}")
+      expect result.exit_code == 2 and result.stdout == "" and read_outputs() == before
+      expect result.stderr.contains("{option} was given twice")
+    }
+  })
+}
+
+test "faults and joins add up, and a flag may be repeated" with scenarios {
+  with_slow_feed(() => {
+    command = "run catalog feed --workers 2 --min-tail 8 -q"
+    for (first, second) in [
+      ("--crash 1@0s", "--crash 2@0s"),
+      ("--isolate 1@0s..2s", "--isolate 2@0s..2s"),
+      ("--join 0s", "--join 0s"),
+    ] {
+      both = run_command("{command} {first} {second}")
+      expect both.stderr == ""
+      expect both != run_command("{command} {first}") and both != run_command("{command} {second}")
+    }
+
+    expect run_command("{command} -q --quiet --no-splits --no-splits")
+      == run_command("{command} --no-splits")
+  })
+}
