@@ -324,7 +324,7 @@ fn main() -> u8 {
   claim every run_import returned code { result == code }
   claim if run_import failed { result == 2 }
 
-  perform(cli.read<Command>("feedsplit")) catch e {
+  perform(cli.read<Command>("feedsplit", reject_repeats: true)) catch e {
     match e {
       cli.Error(problem) => cli.report(problem)
       BadCatalog(bad) =>
