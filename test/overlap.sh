@@ -27,6 +27,16 @@ overtaken new --city Oslo
 overtaken new --city Oslo  # This time Lima's run saves the bytes that were there already.
 overtaken catalog
 
+# Of two like commands that share a progress file and a catalog, the second exits with 2.
+shared='--progress progress --save-catalog catalog'
+"$PROGRAM" run catalog slow $shared > out 2> error &
+{ "$PROGRAM" run catalog feed $shared > /dev/null; cat feed; } > slow
+code=0
+wait $! || code=$?
+test "$code" = 2
+grep -q '^run 2 began with [1-9]' out
+grep -q '"catalog": it has changed' error
+
 # An edit is noticed even if it keeps the file's size and time.
 sed s/Lima/Rome/ new > edited
 touch -r new edited
