@@ -44,7 +44,8 @@ The catalog and the feed both have one hotel on each line, and one without `phot
 
 The exit code is 0 for a full import, 1 if removals were withheld, and 2 for a bad option, a file
 that's refused or can't be read or written, a garbled catalog or results that can't be written. It's
-141 for a closed pipe.
+141 for a closed pipe. An option that takes one value is refused if it's given twice, even with
+equal values. `--crash`, `--isolate` and `--join` add up.
 
 Both files are held in memory: two million hotels (180 MB in each file) take about 4 seconds
 and 1.3 GB. Idle workers take time too: with 1,000, about 2 seconds for each 100 simulated ones.
@@ -88,10 +89,21 @@ bytes, and not its name. It's refused if any byte of the feed differs, as after 
 mended, or if it's empty, cut short, damaged or some other file. A refusal prints no results,
 changes no file and exits with 2. The program never deletes the file, even when the import is done.
 
+**Carrying on with the same short deadline may never finish.** If a line can't be imported and
+reported within the deadline, every run begins it again, and exits with 1. So if a run ends with
+just the bytes that it began with, give the next a longer `--deadline`, or none.
+
 The progress is saved when a run ends, before it prints, so a program that's killed sooner loses
 that run's work. The catalog is saved last, and only if removals weren't withheld. Its hotels keep
 their order, and the additions follow. It may replace the old catalog, but not the feed or the
 progress file. Each file is replaced whole or not at all.
+
+If the `--save-catalog` file is created, changed or deleted after the command begins, the command
+leaves it alone, names it on standard error and exits with 2. Its results and its progress stand.
+So of two commands that save one file at once, the slower exits with 2, and may have printed the
+same lines as the other. To see changes, the old file is held in memory too, which makes 1.6 GB for
+two million hotels. Only a change by some other program, in the instant before the save, can be
+missed.
 
 ## One city at a time
 `--city NAME` compares just the catalog's and the feed's hotels in that city, and `--save-catalog`
@@ -120,11 +132,16 @@ To check a city before it goes live, run it without `--save-catalog` first.
   feed lists no hotels in that city`. So only a run without `--city` can remove a whole city.
 - The limit on removals counts only that city's absent hotels. By default it's a tenth of the
   catalog's hotels there, rounded down, or 10 if that's larger.
+- Without `--max-removals`, a city that has an absent hotel also withholds removals if the whole
+  catalog's absent hotels are over the whole catalog's default limit. The last line then ends like
+  `removals withheld: 500 absent in all cities, over the limit of 55`. `--max-removals` replaces
+  both limits, and counts only the city's hotels.
 - **A hotel that the feed moves to another city isn't removed.** Its old city's run leaves it as it
-  is. Its new city's run shows it as an `add`, which replaces its line in the saved catalog.
-- Save one city after another. If the file to be replaced changes during a city's run, that run
-  leaves it alone and exits with 2, so that it can't undo another city. Run it again. For this the
-  file is held in memory too, which makes 1.5 GB for two million hotels.
+  is. Its new city's run shows it as a `change`, which replaces its line in the saved catalog.
+- **Save each city over the catalog that it read.** If Oslo and then Lima each read `catalog` and
+  save to `new`, both exit with 0, but `new` has lost Oslo's results. To keep the old catalog, begin
+  with `cp catalog new`, and then use `run new feed --city NAME --save-catalog new` for each city.
+- Save one city after another. If two overlap, the slower exits with 2, and has to be run again.
 
 ## When removals are withheld
 Nothing is removed if some bytes weren't read, some lines weren't understood or the feed lists no
@@ -142,6 +159,14 @@ option sets the limit to any whole number, 0 or more.
 
 **A cut that leaves the absences within the limit still goes unnoticed.** The hotels after the cut
 are removed, and the exit code is 0.
+
+A feed may also still be arriving. So if it was an ordinary file, and when the workers stop it's
+gone or has another size than was read, it's refused. The command names it on standard error, prints
+no results, changes no file, not even the progress file, and exits with 2. A pipe isn't checked.
+
+**An upload that's stalled for the whole run, or a rewrite of the same size, goes unnoticed.** So
+does whatever arrives after the workers stop. To be safe, upload the feed under another name, and
+rename it once it's whole.
 
 Additions and changes are printed even when removals are withheld. So **when bytes are unread or
 lines garbled, a repeated id may show its earlier line,** though the later one would have won.
@@ -201,8 +226,11 @@ The results, without `--city`:
   with it finds no addition, change or removal.
 
 The results, with `--city`:
-- The same rules hold for the catalog's and the feed's hotels in that city. Removals still need the
+- The additions and changes are just those of a whole import whose hotel is in that city.
+- The other rules hold for the catalog's and the feed's hotels in that city. Removals still need the
   whole feed covered and understood, and a hotel that the feed lists in any city is never removed.
+- Without `--max-removals`, nothing is removed if a whole import of the same files would withhold
+  removals. That's the only further reason to keep a city's absent hotels.
 - A hotel that neither the catalog nor the feed has in that city is never added, changed or removed.
 - The new catalog has the feed's hotels in that city, lacks that city's absent ones, and keeps every
   other hotel. Comparing the same feed with it, for that city, finds nothing and withholds nothing.
@@ -210,9 +238,11 @@ The results, with `--city`:
 Saving, with or without `--city`:
 - The progress is saved before any result is printed. The catalog is saved only after they're
   printed, and only if removals weren't withheld.
-- No result is printed and no file is saved if the progress file is refused, or if `--save-catalog`
-  is refused as the feed or the progress file. That isn't proved of other refusals, such as a
-  garbled catalog.
+- Unless the feed was seen not to be an ordinary file, results are printed only if, after the
+  workers stopped, it was seen to have the size that was read.
+- No result is printed and no file is saved if the progress file or a changed feed is refused, or if
+  `--save-catalog` is refused as the feed or the progress file. That isn't proved of other refusals,
+  such as a garbled catalog.
 
 ## What's only tested
 - That an import finishes while one worker lives, and that splitting makes it faster.
@@ -228,7 +258,11 @@ Saving, with or without `--city`:
   that one that's cut short, damaged or some other file is refused.
 - That two commands which share a progress file take turns.
 - That `--city` leaves the map and the totals as they were, that one progress file serves any city,
-  and that of two cities saved at once, neither undoes the other.
+  and that a city's additions and changes come in a whole import's order.
+- That no save of a catalog undoes one that was made after its command began, and that a file that's
+  created, edited or deleted meanwhile is left alone. A run is paused at each of its file
+  operations.
+- That a feed from a pipe is imported, and that an option with one value can't be given twice.
 - The saved catalog's order, and that its lines read back as the same hotels.
 - Telling that `--save-catalog` names the feed or the progress file, through links too.
 - That a kill, a power loss or a failing disk leaves each file old or new, and the import can go on.
