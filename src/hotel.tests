@@ -32,6 +32,11 @@ test "a line is garbled unless all of it makes sense" {
   expect parse(concat([inn[..20], [0xff], inn[20..]])) is :garbled(_)
 }
 
+test "a price over 2^56 cents makes its line garbled" {
+  expect parse(inn.replace("9900", "{1 << 56}")) is :hotel(_)
+  expect parse(inn.replace("9900", "{(1 << 56) + 1}")) is :garbled(_)
+}
+
 // Only the caller knows where the line is in its file.
 test "however a line is damaged, the reason names no line and is safe to print" {
   patch = each("", "x", "\"", "\r", "\u{2028}", `\u009b`, `"stars":3,`, `"id":"h2",`)

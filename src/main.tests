@@ -967,3 +967,128 @@ test "faults and joins add up, and a flag may be repeated" with scenarios {
       == run_command("{command} --no-splits")
   })
 }
+
+// Four slow hotels and eight quick ones. The feed changes h3, and has h13 in place of h12.
+fn expect_uneven_import(options: Str, summary: Str) {
+  quick = List.filled_by(7, index => inn(5 + index)).join("")
+  text = slow_inn(1) + slow_inn(2) + slow_inn(3, 250) + slow_inn(4) + quick + inn(13)
+  with_feed(text, () => {
+    write_file("catalog", slow_inn(1) + slow_inn(2) + slow_inn(3) + slow_inn(4) + quick + inn(12))
+    changes = "add {listing("h13")}change {slow_inn(3, 250)}remove \"h12\"\n"
+    expect run_command("run catalog feed {options}") == CommandResult { stdout: changes + summary }
+  })
+}
+
+fn slow_inn(number: Int, price_cents: Int = 100) -> Text { listing("h{number}", price_cents, 20) }
+
+test "the map shows a tail that was given to an idle worker" with scenarios {
+  options = "--workers 2 --delay 0s --min-tail 32"
+  expect_uneven_import(options, """
+    worker 1  ####################+...........................................
+    worker 2  ....................+###########################################
+
+    from     to  lines  read by   how it got them
+       0    337      3  worker 1  first share
+     337    526      1  worker 2  given by worker 1, cut mid-line
+     526  1,051      8  worker 2  first share, cut mid-line
+
+    1,051 of 1,051 bytes and 12 lines imported in 1.4s
+    1 split, 0 rescues, 0 of 48 messages lost
+    1 added, 1 changed, 1 removed
+
+    """)
+}
+
+test "the map shows a range that a newcomer rescued from a crashed worker" with scenarios {
+  options = "--workers 1 --delay 0s --crash 1@1s --join 3s"
+  expect_uneven_import(options, """
+    worker 1  ##################+.............................................
+    worker 2  ..................+#############################################
+
+    from     to  lines  read by   how it got them
+       0    296      2  worker 1  first share
+     296  1,051     10  worker 2  rescued from worker 1
+
+    1,051 of 1,051 bytes and 12 lines imported in 4s
+    0 splits, 1 rescue, 0 of 34 messages lost
+    1 added, 1 changed, 1 removed
+
+    """)
+}
+
+test "a bad network changes the map, but not the results" with scenarios {
+  options = "--workers 3 --no-splits --seed 7 --loss 30 --repeats 50 --delay 200ms "
+    + "--isolate 1@600ms..3s"
+  expect_uneven_import(options, """
+    worker 1  ................................................................
+    worker 2  .....................+####################+.....................
+    worker 3  #####################+....................+#####################
+
+    from     to  lines  read by   how it got them
+       0    351      3  worker 3  rescued from worker 1
+     351    702      3  worker 2  first share, cut mid-line
+     702  1,051      6  worker 3  first share, cut mid-line
+
+    1,051 of 1,051 bytes and 12 lines imported in 2.9s
+    0 splits, 1 rescue, 67 of 144 messages lost
+    1 added, 1 changed, 1 removed
+
+    """)
+}
+
+test "a byte-order mark, CRs, a blank line and a repeated id are all understood" with scenarios {
+  text = "\u{feff}{inn(1, 175)} \t\n".replace("\n", "\r\n")
+    + inn(2)
+    + inn(5).replace("Inn", "A\u{2028}B\u{202e}")
+    + inn(1)
+    + inn(3, 300).trim_end()
+  with_feed(text, () => {
+    write_file("catalog", inn(1) + listing("h2", 100, 2) + inn(3) + in_city("", inn(4)))
+    changes = "add {listing("h5").replace("Inn", `A\u2028B\u202e`)}"
+      + "change {listing("h2")}change {listing("h3", 300)}remove \"h4\"\n"
+    expect run_command(lone_run) == CommandResult {
+      stdout: changes + lone_summary(297, 6) + "1 added, 2 changed, 1 removed\n",
+    }
+  })
+}
+
+test "the empty city's hotels are added, changed and removed, and no others" with scenarios {
+  with_feed(inn(1, 175) + in_city("", inn(2, 250) + inn(4)), () => {
+    write_file("catalog", inn(1) + in_city("", inn(2) + inn(3)))
+    changes = in_city("", "add {listing("h4")}change {listing("h2", 250)}remove \"h3\"\n")
+    expect run_command("{lone_run} --city ''") == CommandResult {
+      stdout: changes + lone_summary(163, 3) + "1 added, 1 changed, 1 removed\n",
+    }
+  })
+}
+
+test "a catalog with a negative price is refused" with scenarios {
+  with_feed(inn(1), () => {
+    write_file("catalog", inn(1) + inn(2, -1))
+    result = run_command("run catalog feed")
+    expect result.exit_code == 2 and result.stdout == "" and result.stderr.contains("price_cents")
+  })
+}
+
+test "a file of notes isn't taken for a progress file" with scenarios {
+  with_feed(inn(1), () => {
+    write_file("import.progress", "notes\n")
+    expect run_command("run feed feed --progress import.progress") == CommandResult {
+      exit_code: 2,
+      stderr: "feedsplit: import.progress: isn't a progress file\n",
+    }
+  })
+}
+
+test "a seed chooses a sample's hotels" with scenarios {
+  with_feed("", () => {
+    expect run_command("sample feed --hotels 3 --seed 2") == CommandResult {
+      stdout: """
+        \{"id":"h1","name":"Grand Château","city":"Kyoto","price_cents":30900,"photos":[]}
+        \{"id":"h2","name":"Little Garden Hotel","city":"Kyoto","price_cents":25900,"photos":[]}
+        \{"id":"h3","name":"Blue Palace","city":"Accra","price_cents":38600,"photos":[]}
+
+        """,
+    }
+  })
+}
