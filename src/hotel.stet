@@ -27,3 +27,17 @@ pub fn parse(line: [u8]) -> Entry {
 
   :hotel(Frozen.of(hotel))
 }
+
+// Plain JSON leaves in characters that end a line for some readers, or that command a terminal.
+pub fn printable_json<T: Json>(value: T) -> Text {
+  var printable = ""
+  for char in json.encode(value).chars {
+    if char.is_unsafe_to_print() {
+      for unit in "{char}".to_utf16() { printable.add("\\u{unit.hex(4)}") }
+    } else {
+      printable.push_char(char)
+    }
+  }
+
+  printable
+}

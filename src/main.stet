@@ -1,15 +1,15 @@
 // The command line.
 import cli
-import file_details
 import io
 import system
-import ./catalog_file
-import ./changes { Catalog }
+import ./catalog_file { BadCatalog, Destination }
+import ./changes
 import ./cluster { Cluster }
 import ./coordinator { MinTail }
 import ./faults { Crash, Isolation, Offset }
 import ./feed
 import ./progress_file
+import ./refusal { Refusal }
 import ./report
 import ./sample
 import ./simulation { Delay, Loss, Percent, Plan, Simulation, WorkerCount }
@@ -92,47 +92,6 @@ fn Import.plan(self) -> Plan {
   }
 }
 
-type BadCatalog { problem: Text }
-
-fn read_catalog(file: cli.File) -> Catalog {
-  // The catalog has just the ids that its file lists, and no line of it was passed over as garbled.
-  claim if succeeds {
-    any io.read(path, _) returned bytes {
-      path == file.path()
-        and feed.is_understood(bytes)
-        and every id: Text { result.has(id) == feed.lists(bytes, id) }
-    }
-  }
-
-  bytes = io.read(file.path())
-  lines = feed.read_all(bytes)
-  proof changes.lines_speak_for_file(lines, bytes)
-  if report.describe_garbled(bytes, lines).first() is some(problem) { fail BadCatalog { problem } }
-  changes.catalog_of(lines)
-}
-
-type Refusal { file: cli.File, reason: LogLine }
-
-// Whether two paths lead to one file, or will once it's made. A save follows a link even if there's
-// nothing at its end yet, so this does too.
-fn is_same_place(first: Path, second: Path) -> Bool {
-  if io.is_same_file(first, second) { return true }
-  one = file_details.resolve_link(first)
-  other = file_details.resolve_link(second)
-  io.is_within(one, other) and io.is_within(other, one)
-}
-
-fn refuse_overwriting(options: Import) {
-  file = options.save_catalog else return
-  if io.is_same_file(file.path(), options.feed.path()) {
-    fail Refusal { file, reason: "is the feed, so the catalog can't be saved there" }
-  }
-
-  if options.progress is some(progress) and is_same_place(file.path(), progress.path()) {
-    fail Refusal { file, reason: "is the progress file, so the catalog can't be saved there" }
-  }
-}
-
 // Where the feed comes from. A pipe or a device is a stream, and has no size to check.
 type Source { file: cli.File, is_stream: Bool }
 
@@ -204,7 +163,7 @@ fn run_import(options: Import) -> u8 {
       and path == options.feed.path()
       and last simulation.run returned run
       and run.cluster.bytes == bytes
-      and last read_catalog(options.catalog) returned catalog
+      and last catalog_file.read(options.catalog) returned catalog
       and (result == 0)
         == (run.cluster.is_covered()
           and feed.is_understood(bytes)
@@ -222,7 +181,7 @@ fn run_import(options: Import) -> u8 {
   claim before Cluster.conclude(imported, known, max_removals, city) {
     last simulation.run returned run
       and identical(imported, run.cluster)
-      and last read_catalog(options.catalog) returned catalog
+      and last catalog_file.read(options.catalog) returned catalog
       and known == catalog
       and max_removals == options.max_removals?.count
       and city == options.city
@@ -238,23 +197,24 @@ fn run_import(options: Import) -> u8 {
   // A catalog is saved only after the results are printed, and only if removals weren't withheld.
   // It has just the feed's hotels, or with --city just that city is updated. It goes where it was
   // asked for, once that has been checked.
-  claim before catalog_file.save(path, saved, _) {
+  claim before catalog_file.save(saved, destination) {
     io.with_stdout returned _
       and last Cluster.conclude returned outcome
       and outcome.changes.doubt is none
       and last simulation.run returned run
       and (options.city is not none or run.cluster.is_whole_feed(saved))
-      and last read_catalog(options.catalog) returned catalog
+      and last catalog_file.read(options.catalog) returned catalog
       and run.cluster.is_city_applied(saved, catalog, options.city)
-      and options.save_catalog is some(file)
-      and path == file.path()
-      and refuse_overwriting(options) returned _
+      and options.save_catalog == destination.file
+      and catalog_file.refuse_overwriting(
+        destination.file, options.feed, options.progress,
+      ) returned _
   }
 
   // The file that it replaces is compared with what was there before the catalog was read.
-  claim before catalog_file.baseline(_) { read_catalog never called }
-  claim before catalog_file.save(path, _, since) {
-    last catalog_file.baseline(path) returned found and identical(since, found)
+  claim before Destination.new(_) { catalog_file.read never called }
+  claim before catalog_file.save(_, destination) {
+    last Destination.new(destination.file) returned found and identical(destination, found)
   }
 
   claim if succeeds {
@@ -279,9 +239,12 @@ fn run_import(options: Import) -> u8 {
     fail cli.invalid("feedsplit", "--crash and --isolate need a worker that exists")
   }
 
-  baseline = options.save_catalog.map(file => catalog_file.baseline(file.path()))
-  refuse_overwriting(options)
-  catalog = read_catalog(options.catalog)
+  destination = options.save_catalog.map(file => Destination(file))
+  if destination is some(place) {
+    catalog_file.refuse_overwriting(place.file, options.feed, options.progress)
+  }
+
+  catalog = catalog_file.read(options.catalog)
   source = Source(options.feed)
   bytes = io.read(options.feed.path())
   run = if options.progress is some(file) {
@@ -301,8 +264,8 @@ fn run_import(options: Import) -> u8 {
   })
 
   if outcome.changes.doubt is not none { return 1 }
-  if options.save_catalog is some(file) and baseline is some(since) {
-    catalog_file.save(file.path(), changes.apply(catalog, outcome.changes), since)
+  if destination is some(place) {
+    catalog_file.save(changes.apply(catalog, outcome.changes), place)
   }
 
   0

@@ -1,10 +1,10 @@
 // Words the outcome of an import. Text from a feed is escaped, so it can't forge a line.
 import io
-import json { Json }
 import ./byte_map
-import ./changes { Catalog, Changes, Doubt }
+import ./changes { Changes, Doubt }
 import ./cluster { Outcome }
 import ./feed { Line }
+import ./hotel { printable_json }
 import ./ledger { Ledger }
 import ./simulation { Simulation }
 
@@ -24,25 +24,6 @@ pub fn list_changes(changes: Changes, add: fn([u8]) fails io.Error) {
   for hotel in changes.added { add("add {printable_json(hotel)}\n") }
   for hotel in changes.changed { add("change {printable_json(hotel)}\n") }
   for id in changes.removed { add("remove {printable_json(id)}\n") }
-}
-
-// Each hotel's line has what an `add` line would show.
-pub fn list_catalog(catalog: Catalog, add: fn([u8]) fails io.Error) {
-  for _, hotel in catalog { add("{printable_json(hotel)}\n") }
-}
-
-// Plain JSON leaves in characters that end a line for some readers, or that command a terminal.
-fn printable_json<T: Json>(value: T) -> Text {
-  var printable = ""
-  for char in json.encode(value).chars {
-    if char.is_unsafe_to_print() {
-      for unit in "{char}".to_utf16() { printable.add("\\u{unit.hex(4)}") }
-    } else {
-      printable.push_char(char)
-    }
-  }
-
-  printable
 }
 
 // Describes each line that wasn't understood. `lines` are in order, but some may be missing.

@@ -1,6 +1,7 @@
 // Compares the printed map of a run with what a witness saw happen in it.
+import json
 import ./history { History }
-import ./hotel { Entry, Hotel }
+import ./hotel { Hotel }
 import ./model { Ending, Mishap, Stops, Supply }
 import ./simulation { Plan }
 import ./witness { Saving, Witness }
@@ -173,11 +174,4 @@ test "whatever characters a hotel has, its line is safe to print and reads back 
   expect json.decode_strict<Hotel>(added.trim_prefix("add ")) == odd
   expect json.decode_strict<Hotel>(changed.trim_prefix("change ")) == odd
   expect json.unquote(removed.trim_prefix("remove ")) == text
-}
-
-test "a saved catalog reads back as the same hotels, in their order" (hotels: List<Hotel>) {
-  catalog: Catalog = Map.of(hotels, hotel => (hotel.id, Frozen.of(hotel)))
-  var file = List<u8>()
-  list_catalog(catalog, piece => file.extend(piece))
-  expect feed.read_all(file).map(line => line.entry) == catalog.values().map(it => Entry.hotel(it))
 }
