@@ -8,6 +8,7 @@ import ./cluster { Cluster }
 import ./coordinator { MinTail }
 import ./faults { Crash, Isolation, Offset }
 import ./feed
+import ./feed_file { FeedFile, is_size_confirmed }
 import ./progress_file
 import ./refusal { Refusal }
 import ./report
@@ -92,36 +93,11 @@ fn Import.plan(self) -> Plan {
   }
 }
 
-// Where the feed comes from. A pipe or a device is a stream, and has no size to check.
-type Source { file: cli.File, is_stream: Bool }
-
-fn Source.new(file: cli.File) -> Source {
-  Source { file, is_stream: io.stat(file.path()) is some(stat) and stat.kind != :file }
-}
-
-// A feed that's still arriving would pass for a shorter one.
-fn Source.refuse_if_resized(self, size_read: Size) {
-  if @is_stream { return }
-  stat = io.stat(@file.path())
-  if stat?.kind != :file or stat?.size != size_read {
-    fail Refusal { file: @file, reason: "changed during the import" }
-  }
-}
-
-// After the workers had stopped, the file was seen to have the size that they read.
-spec fn is_size_confirmed(file: cli.File) -> Bool {
-  after simulation.run returned run {
-    any io.stat(path) returned some(stat) {
-      path == file.path() and stat.size == run.cluster.bytes.size
-    }
-  }
-}
-
 // Makes the next run of the import that this file keeps, and saves it there. Commands that share
 // the file take turns, so that none undoes another's work.
-fn carry_on(path: Path, source: Source, bytes: [u8], plan: Plan) -> Simulation {
+fn carry_on(path: Path, supplied: FeedFile, bytes: [u8], plan: Plan) -> Simulation {
   claim if succeeds { io.update(path, _, _, _) returned _ }
-  claim if succeeds and not source.is_stream { is_size_confirmed(source.file) }
+  claim if succeeds and not supplied.is_stream { is_size_confirmed(supplied.file) }
 
   // What's saved is the run's own map.
   claim before progress_file.encode(history, fed) {
@@ -141,9 +117,8 @@ fn carry_on(path: Path, source: Source, bytes: [u8], plan: Plan) -> Simulation {
     }
 
     history = if saved is some(contents) { progress_file.decode(contents, bytes) } else { none }
-    run = simulation.run(bytes, plan, history)
+    run = supplied.run_workers(bytes, plan, history)
     contents = progress_file.encode(run.cluster.history(), bytes)
-    source.refuse_if_resized(bytes.size)
     latest = run
     contents
   })
@@ -245,16 +220,14 @@ fn run_import(options: Import) -> u8 {
   }
 
   catalog = catalog_file.read(options.catalog)
-  source = Source(options.feed)
+  supplied = FeedFile(options.feed)
   bytes = io.read(options.feed.path())
   run = if options.progress is some(file) {
-    carry_on(file.path(), source, bytes, plan) catch progress_file.Problem(problem) {
+    carry_on(file.path(), supplied, bytes, plan) catch progress_file.Problem(problem) {
       fail Refusal { file, reason: problem.message }
     }
   } else {
-    fresh = simulation.run(bytes, plan)
-    source.refuse_if_resized(fresh.cluster.bytes.size)
-    fresh
+    supplied.run_workers(bytes, plan)
   }
 
   outcome = run.cluster.conclude(catalog, options.max_removals?.count, options.city)
