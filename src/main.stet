@@ -1,4 +1,4 @@
-// The command line.
+// The command line, and the order of an import's steps.
 import cli
 import io
 import system
@@ -9,11 +9,11 @@ import ./coordinator { MinTail }
 import ./faults { Crash, Isolation, Offset }
 import ./feed
 import ./feed_file { FeedFile, is_size_confirmed }
-import ./progress_file
+import ./progress_file { carry_on }
 import ./refusal { Refusal }
 import ./report
 import ./sample
-import ./simulation { Delay, Loss, Percent, Plan, Simulation, WorkerCount }
+import ./simulation { Delay, Loss, Percent, Plan, WorkerCount }
 
 // Simulates workers that share the import of one hotel feed.
 type Command =
@@ -91,39 +91,6 @@ fn Import.plan(self) -> Plan {
     isolations: @isolate,
     deadline: @deadline,
   }
-}
-
-// Makes the next run of the import that this file keeps, and saves it there. Commands that share
-// the file take turns, so that none undoes another's work.
-fn carry_on(path: Path, supplied: FeedFile, bytes: [u8], plan: Plan) -> Simulation {
-  claim if succeeds { io.update(path, _, _, _) returned _ }
-  claim if succeeds and not supplied.is_stream { is_size_confirmed(supplied.file) }
-
-  // What's saved is the run's own map.
-  claim before progress_file.encode(history, fed) {
-    fed == bytes and last simulation.run returned run and history == run.cluster.history()
-  }
-
-  var latest: Simulation? = none
-  io.update(path, saved => {
-    // The run begins from what the file holds for these same bytes, or afresh if there's no file.
-    claim before simulation.run(imported, _, past) {
-      imported == bytes
-        and if saved is some(file) {
-          last progress_file.decode(file, bytes) returned found and past == found
-        } else {
-          past is none
-        }
-    }
-
-    history = if saved is some(contents) { progress_file.decode(contents, bytes) } else { none }
-    run = supplied.run_workers(bytes, plan, history)
-    contents = progress_file.encode(run.cluster.history(), bytes)
-    latest = run
-    contents
-  })
-
-  latest else panic("an update that succeeds has called its closure")
 }
 
 // Returns the exit code, which is 1 if removals were withheld.
@@ -223,9 +190,7 @@ fn run_import(options: Import) -> u8 {
   supplied = FeedFile(options.feed)
   bytes = io.read(options.feed.path())
   run = if options.progress is some(file) {
-    carry_on(file.path(), supplied, bytes, plan) catch progress_file.Problem(problem) {
-      fail Refusal { file, reason: problem.message }
-    }
+    carry_on(file, supplied, bytes, plan)
   } else {
     supplied.run_workers(bytes, plan)
   }
