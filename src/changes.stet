@@ -122,18 +122,37 @@ fn find_absent(catalog: Catalog, listed: Catalog, city: Text?) -> List<Text> {
   })
 }
 
-fn find_doubt(lines: [Line], is_covered: Bool, listed: Catalog, city: Text?) -> Doubt? {
-  if not is_covered { return :unread_bytes }
-  if lines.any(line => line.entry is :garbled(_)) { return :garbled_lines }
-  if listed.any((_, hotel) => is_in(hotel, city)) { return none }
-  if city is none { :no_hotels } else { :no_hotels_in_city }
-}
+type Removals = allowed(ids: List<Text>) | withheld(Doubt)
 
-// A cut feed can leave each city within its own limit, so that only their total shows it.
-fn find_whole_excess(catalog: Catalog, listed: Catalog) -> Doubt? {
-  absent_count = catalog.count((id, _) => not listed.has(id))
-  limit = removal_limit(catalog, max_removals: none, city: none)
-  if absent_count > limit { :over_whole_limit(absent_count, limit) } else { none }
+// The reasons for withholding removals are all here, and the first that applies is the one given.
+fn decide_removals(
+  catalog: Catalog,
+  lines: [Line],
+  listed: Catalog,
+  is_covered: Bool,
+  max_removals: Size?,
+  city: Text?,
+) -> Removals {
+  if not is_covered { return :withheld(:unread_bytes) }
+  if lines.any(line => line.entry is :garbled(_)) { return :withheld(:garbled_lines) }
+  if not listed.any((_, hotel) => is_in(hotel, city)) {
+    return :withheld(if city is none { :no_hotels } else { :no_hotels_in_city })
+  }
+
+  absent = find_absent(catalog, listed, city)
+  limit = removal_limit(catalog, max_removals, city)
+  if absent.size > limit { return :withheld(:over_limit(absent.size, limit)) }
+
+  // A cut feed can leave each city within its own limit, so that only their total shows it.
+  if city is not none and max_removals is none and not absent.is_empty() {
+    whole_count = catalog.count((id, _) => not listed.has(id))
+    whole_limit = removal_limit(catalog, max_removals: none, city: none)
+    if whole_count > whole_limit {
+      return :withheld(:over_whole_limit(whole_count, whole_limit))
+    }
+  }
+
+  :allowed(absent)
 }
 
 // `lines` are in the feed's order, and `is_covered` says that they're all of its lines. With a
@@ -176,9 +195,9 @@ pub fn compare(
 
   // All of the absent hotels go or none do, and never more than the limit.
   spec absent_count = count_absent(catalog, lines, city)
-  spec allowed = removal_limit(catalog, max_removals, city)
+  spec limit = removal_limit(catalog, max_removals, city)
   claim result.removed.is_empty() or result.removed.size == absent_count
-  claim result.removed.size <= allowed
+  claim result.removed.size <= limit
 
   // Once all is covered and understood, each absent hotel does go, unless the feed lists none or
   // they're over a limit.
@@ -188,17 +207,15 @@ pub fn compare(
     any hotel: Frozen<Hotel> { wins(lines, hotel) and is_in(hotel, city) }
   }
 
-  spec absent_in_all = count_absent(catalog, lines, none)
-  spec allowed_in_all = removal_limit(catalog, none, none)
-  spec is_over_in_all = city is not none
-    and max_removals is none
-    and absent_count > 0
-    and absent_in_all > allowed_in_all
+  spec whole_count = count_absent(catalog, lines, none)
+  spec whole_limit = removal_limit(catalog, none, none)
+  spec is_over_whole_limit =
+    city is not none and max_removals is none and absent_count > 0 and whole_count > whole_limit
   claim if is_covered
       and lines.all(line => line.entry is not :garbled(_))
       and has_hotels
-      and absent_count <= allowed
-      and not is_over_in_all {
+      and absent_count <= limit
+      and not is_over_whole_limit {
     every id, hotel in catalog {
       if is_in(hotel, city) {
         result.removed.has(id) or any line in lines { lists(line, id) }
@@ -214,21 +231,24 @@ pub fn compare(
     some(:garbled_lines) => is_covered and not is_understood
     some(:no_hotels) => is_covered and is_understood and not has_hotels and city is none
     some(:no_hotels_in_city) => is_covered and is_understood and not has_hotels and city is not none
-    some(:over_limit(count, limit)) => is_covered
+    some(:over_limit(count, named)) => is_covered
       and is_understood
       and has_hotels
       and count == absent_count
-      and limit == allowed
-      and count > limit
-    some(:over_whole_limit(count, limit)) => is_covered
+      and named == limit
+      and count > named
+    some(:over_whole_limit(count, named)) => is_covered
       and is_understood
       and has_hotels
-      and absent_count <= allowed
-      and is_over_in_all
-      and count == absent_in_all
-      and limit == allowed_in_all
-    none =>
-      is_covered and is_understood and has_hotels and absent_count <= allowed and not is_over_in_all
+      and absent_count <= limit
+      and is_over_whole_limit
+      and count == whole_count
+      and named == whole_limit
+    none => is_covered
+      and is_understood
+      and has_hotels
+      and absent_count <= limit
+      and not is_over_whole_limit
   }
 
   // With no doubt, applying the changes brings the city up to date, or leaves just the listed
@@ -253,17 +273,10 @@ pub fn compare(
     }
   }
 
-  var doubt = find_doubt(lines, is_covered, listed, city)
-  var removed = if doubt is none { find_absent(catalog, listed, city) } else { [] }
-  limit = removal_limit(catalog, max_removals, city)
-  if removed.size > limit {
-    doubt = :over_limit(removed.size, limit)
-  } else if city is not none and max_removals is none and not removed.is_empty() {
-    doubt = find_whole_excess(catalog, listed)
+  match decide_removals(catalog, lines, listed, is_covered, max_removals, city) {
+    :allowed(removed) => Changes { added, changed, removed, doubt: none }
+    :withheld(doubt) => Changes { added, changed, removed: [], doubt }
   }
-
-  if doubt is not none { removed.clear() }
-  Changes { added, changed, removed, doubt }
 }
 
 // A hotel that stays keeps its place, even if it moves to another city. The additions follow in
@@ -300,11 +313,11 @@ pub proof fn same_city_changes_nothing(
   catalog: Catalog,
   lines: [Line],
   city: Text,
-  limit: Size?,
-  next_limit: Size?,
+  max_removals: Size?,
+  next_max_removals: Size?,
 ) {
-  spec first = compare(catalog, lines, true, limit, city)
-  spec again = compare(apply(catalog, first), lines, true, next_limit, city)
+  spec first = compare(catalog, lines, true, max_removals, city)
+  spec again = compare(apply(catalog, first), lines, true, next_max_removals, city)
   claim if first.doubt is none {
     again.added.is_empty()
       and again.changed.is_empty()
@@ -319,11 +332,11 @@ pub proof fn city_harms_no_other(
   catalog: Catalog,
   lines: [Line],
   is_covered: Bool,
-  limit: Size?,
+  max_removals: Size?,
   city: Text,
   id: Text,
 ) {
-  spec saved = apply(catalog, compare(catalog, lines, is_covered, limit, city))
+  spec saved = apply(catalog, compare(catalog, lines, is_covered, max_removals, city))
   spec was_there = catalog.get(id) is some(known) and known.city == city
   spec is_there = any line in lines {
     line.entry is :hotel(hotel) and hotel.id == id and hotel.city == city
@@ -345,12 +358,12 @@ pub proof fn city_agrees_with_whole(
   catalog: Catalog,
   lines: [Line],
   is_covered: Bool,
-  limit: Size?,
+  max_removals: Size?,
   city: Text,
   hotel: Frozen<Hotel>,
 ) {
-  spec whole = compare(catalog, lines, is_covered, limit)
-  spec found = compare(catalog, lines, is_covered, limit, city)
+  spec whole = compare(catalog, lines, is_covered, max_removals)
+  spec found = compare(catalog, lines, is_covered, max_removals, city)
   claim found.added.has(hotel) == (whole.added.has(hotel) and hotel.city == city)
   claim found.changed.has(hotel) == (whole.changed.has(hotel) and hotel.city == city)
 }

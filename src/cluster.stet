@@ -330,8 +330,8 @@ pub fn Cluster.conclude(
 
   // A doubt is true of the file and of what was covered, and there's one whenever there should be.
   spec is_whole = @is_covered() and feed.is_understood(@bytes) and @has_hotels(city)
-  spec allowed = changes.removal_limit(catalog, max_removals, city)
-  spec is_over_in_all = @is_over_whole_limit(catalog, max_removals, city)
+  spec limit = changes.removal_limit(catalog, max_removals, city)
+  spec is_over_whole_limit = @is_over_whole_limit(catalog, max_removals, city)
   claim match result.changes.doubt {
     some(:unread_bytes) => not @is_covered()
     some(:garbled_lines) => @is_covered() and not feed.is_understood(@bytes)
@@ -339,14 +339,14 @@ pub fn Cluster.conclude(
       and feed.is_understood(@bytes)
       and not @has_hotels(city)
       and (result.changes.doubt == :no_hotels) == (city is none)
-    some(:over_limit(count, limit)) =>
-      is_whole and count == @count_absent(catalog, city) and limit == allowed and count > limit
-    some(:over_whole_limit(count, limit)) => is_whole
-      and @count_absent(catalog, city) <= allowed
-      and is_over_in_all
+    some(:over_limit(count, named)) =>
+      is_whole and count == @count_absent(catalog, city) and named == limit and count > named
+    some(:over_whole_limit(count, named)) => is_whole
+      and @count_absent(catalog, city) <= limit
+      and is_over_whole_limit
       and count == @count_absent(catalog, none)
-      and limit == changes.removal_limit(catalog, none, none)
-    none => is_whole and @count_absent(catalog, city) <= allowed and not is_over_in_all
+      and named == changes.removal_limit(catalog, none, none)
+    none => is_whole and @count_absent(catalog, city) <= limit and not is_over_whole_limit
   }
 
   // With no doubt, each of the city's hotels that the file leaves out is removed, once. No other

@@ -33,7 +33,7 @@ pub type Mishap { worker: u8, tenths: u8, is_crash: Bool }
 pub type Ending = deadline | all_crash
 
 // With five ids, the default limit of 10 is never passed, but these often are.
-type Limit = Int where 0 <= it <= 4
+type MaxRemovals = Int where 0 <= it <= 4
 
 type Meaning = hotel(Row) | blank | garbled
 type KnownLine { start: Size = 0, text: Text, meaning: Meaning }
@@ -142,17 +142,17 @@ fn expect_outcome(
   known: [Row],
   seen: [KnownLine],
   is_covered: Bool,
-  limit: Limit?,
+  max_removals: MaxRemovals?,
 ) {
   catalog = changes.catalog_of(feed.read_all(known.map(row => row.to_json()).join("\n")))
-  whole = run.cluster.conclude(catalog, limit).changes
+  whole = run.cluster.conclude(catalog, max_removals).changes
   for city in cities {
-    outcome = run.cluster.conclude(catalog, limit, city)
+    outcome = run.cluster.conclude(catalog, max_removals, city)
     found = outcome.changes.added.map(hotel => "add {json.encode(hotel)}")
       + outcome.changes.changed.map(hotel => "change {json.encode(hotel)}")
       + outcome.changes.removed.map(id => "remove {id}")
 
-    doubt = expected_doubt(known, seen, is_covered, limit else 10, city)
+    doubt = expected_doubt(known, seen, is_covered, max_removals else 10, city)
     expect outcome.changes.doubt == doubt
     expect found.sorted() == expected_verdicts(known, rows_of(seen), doubt is none, city)
     if city is some(name) {
@@ -166,7 +166,7 @@ fn expect_outcome(
       saved = changes.apply(catalog, outcome.changes)
       expect saved.values().map(hotel => json.encode(hotel))
         == expected_catalog(known, rows_of(seen), city)
-      expect run.cluster.conclude(saved, limit, city).changes
+      expect run.cluster.conclude(saved, max_removals, city).changes
         == Changes { added: [], changed: [], removed: [], doubt: none }
     }
   }
@@ -214,10 +214,10 @@ test "with one survivor, any run finds what one careful reader would" (
   supply: Supply,
   seed: u64,
   mishaps: List<Mishap>,
-  limit: Limit?,
+  max_removals: MaxRemovals?,
 ) {
   run = simulation.run(supply.to_bytes(), plan_of(seed, mishaps))
-  expect_outcome(run, known, supply.lines(), is_covered: true, limit: limit)
+  expect_outcome(run, known, supply.lines(), is_covered: true, max_removals: max_removals)
 }
 
 test "a run that's cut short finds what its covered lines say, and with a gap removes nothing" (
@@ -226,7 +226,7 @@ test "a run that's cut short finds what its covered lines say, and with a gap re
   seed: u64,
   mishaps: List<Mishap>,
   ending: Ending,
-  limit: Limit?,
+  max_removals: MaxRemovals?,
 ) {
   bytes = supply.to_bytes()
   run = simulation.run(bytes, cut_short(plan_of(seed, mishaps), supply, ending))
@@ -236,7 +236,7 @@ test "a run that's cut short finds what its covered lines say, and with a gap re
   }
 
   seen = supply.lines().filter(line => is_read[line.start])
-  expect_outcome(run, known, seen, is_covered: not is_read.has(false), limit: limit)
+  expect_outcome(run, known, seen, is_covered: not is_read.has(false), max_removals: max_removals)
 }
 
 // A run that's stopped, for the next to carry on from.
@@ -254,7 +254,7 @@ test "however often it's stopped, an import rereads nothing and ends as an unbro
   stops: Stops,
   seed: u64,
   mishaps: List<Mishap>,
-  limit: Limit?,
+  max_removals: MaxRemovals?,
 ) {
   bytes = supply.to_bytes()
   var history: History? = none, is_read = List.filled(bytes.size, false)
@@ -273,7 +273,7 @@ test "however often it's stopped, an import rereads nothing and ends as an unbro
     }
 
     seen = supply.lines().filter(line => is_read[line.start])
-    expect_outcome(run, known, seen, is_covered: not is_read.has(false), limit: limit)
+    expect_outcome(run, known, seen, is_covered: not is_read.has(false), max_removals: max_removals)
     history = run.cluster.history()
   }
 
@@ -288,13 +288,13 @@ type Towns = List<Town> where it.size <= 5
 
 fn Town.size(self) -> Int { @staying + @moving + @absent }
 
-fn expected_excess(town: Town, towns: [Town], chosen: Few?) -> Doubt? {
-  own_limit = chosen else max(town.size() / 10, 10)
+fn expected_limit_doubt(town: Town, towns: [Town], max_removals: Few?) -> Doubt? {
+  own_limit = max_removals else max(town.size() / 10, 10)
   if town.absent > own_limit { return :over_limit(town.absent, own_limit) }
-  if chosen is not none or town.absent == 0 { return none }
+  if max_removals is not none or town.absent == 0 { return none }
   absent = towns.sum(other => other.absent)
-  limit = max(towns.sum(other => other.size()) / 10, 10)
-  if absent > limit { :over_whole_limit(absent, limit) } else { none }
+  whole_limit = max(towns.sum(other => other.size()) / 10, 10)
+  if absent > whole_limit { :over_whole_limit(absent, whole_limit) } else { none }
 }
 
 test "a city keeps to its own limit, and then to the whole catalog's" (towns: Towns, chosen: Few) {
@@ -308,11 +308,11 @@ test "a city keeps to its own limit, and then to the whole catalog's" (towns: To
 
   catalog = changes.catalog_of(feed.read_all(known))
   lines = feed.read_all(supplied)
-  limits: List<Few?> = [none, chosen]
+  choices: List<Few?> = [none, chosen]
   for index, town in towns {
-    for limit in limits {
-      found = changes.compare(catalog, lines, true, limit, "c{index}")
-      expect found.doubt == expected_excess(town, towns, limit)
+    for max_removals in choices {
+      found = changes.compare(catalog, lines, true, max_removals, "c{index}")
+      expect found.doubt == expected_limit_doubt(town, towns, max_removals)
       expect found.removed.size == if found.doubt is none { town.absent } else { 0 }
     }
   }
