@@ -51,8 +51,22 @@ pub spec fn count_absent(catalog: Catalog, lines: [Line], city: Text?) -> Int {
   catalog.count((id, hotel) => is_in(hotel, city) and not any line in lines { lists(line, id) })
 }
 
+pub spec fn is_understood(lines: [Line]) -> Bool {
+  every line in lines { line.entry is not :garbled(_) }
+}
+
+pub spec fn has_hotels(lines: [Line], city: Text?) -> Bool {
+  if city is none {
+    return any line in lines { line.entry is :hotel(_) }
+  }
+
+  any hotel: Frozen<Hotel> { wins(lines, hotel) and is_in(hotel, city) }
+}
+
 // The catalog has just these lines' hotels, each as its last line gives it.
 pub spec fn is_catalog_of(catalog: Catalog, lines: [Line]) -> Bool {
+  claim if result { is_up_to_date(catalog, lines, none) }
+
   (every id, hotel in catalog { hotel.id == id })
     and every hotel: Frozen<Hotel> { (catalog.get(hotel.id) == hotel) == wins(lines, hotel) }
 }
@@ -70,13 +84,10 @@ pub spec fn is_up_to_date(catalog: Catalog, lines: [Line], city: Text?) -> Bool 
 }
 
 pub fn catalog_of(lines: [Line]) -> Catalog {
+  claim is_catalog_of(result, lines)
   claim every id: Text {
     result.has(id) == any line in lines { lists(line, id) }
   }
-
-  // If an id is repeated, the later line wins.
-  claim every id, hotel in result { hotel.id == id }
-  claim every hotel: Frozen<Hotel> { (result.get(hotel.id) == hotel) == wins(lines, hotel) }
 
   var catalog = Catalog()
   for line in lines {
@@ -164,8 +175,14 @@ pub fn compare(
   max_removals: Size? = none,
   city: Text? = none,
 ) -> Changes {
+  spec absent_count = count_absent(catalog, lines, city)
+  spec limit = removal_limit(catalog, max_removals, city)
+
+  // THE RULES, which between them say what the result is.
+  //
   // Each id's last line, if it's in the city, is an addition if the catalog lacks the id, and a
-  // change if it differs from what the catalog has. Nothing else is either, whatever the doubt.
+  // change if it differs from the catalog's. Nothing else is, whatever the doubt, and no id comes
+  // twice.
   claim every hotel: Frozen<Hotel> {
     result.added.has(hotel)
       == (wins(lines, hotel) and is_in(hotel, city) and not catalog.has(hotel.id))
@@ -179,77 +196,52 @@ pub fn compare(
         and catalog.get(hotel.id) != hotel)
   }
 
-  // No id comes twice.
   claim has_distinct_ids(result.added) and has_distinct_ids(result.changed)
-  claim every id in result.removed { result.removed.count_of(id) == 1 }
 
-  // Nothing is removed until every byte is covered and every line understood.
-  claim if not result.removed.is_empty() {
-    is_covered and every line in lines { line.entry is not :garbled(_) }
-  }
-
-  // A hotel that's listed, in whatever city, is never removed.
-  claim every id in result.removed {
-    has_in(catalog, id, city) and every line in lines { not lists(line, id) }
-  }
-
-  // All of the absent hotels go or none do, and never more than the limit.
-  spec absent_count = count_absent(catalog, lines, city)
-  spec limit = removal_limit(catalog, max_removals, city)
-  claim result.removed.is_empty() or result.removed.size == absent_count
-  claim result.removed.size <= limit
-
-  // Once all is covered and understood, each absent hotel does go, unless the feed lists none or
-  // they're over a limit.
-  spec has_hotels = if city is none {
-    any line in lines { line.entry is :hotel(_) }
-  } else {
-    any hotel: Frozen<Hotel> { wins(lines, hotel) and is_in(hotel, city) }
-  }
-
+  // A doubt names the first thing that's wrong, and there's none only if nothing is.
+  spec is_read = is_covered and is_understood(lines)
+  spec is_usable = is_read and has_hotels(lines, city)
   spec whole_count = count_absent(catalog, lines, none)
   spec whole_limit = removal_limit(catalog, none, none)
   spec is_over_whole_limit =
     city is not none and max_removals is none and absent_count > 0 and whole_count > whole_limit
-  claim if is_covered
-      and lines.all(line => line.entry is not :garbled(_))
-      and has_hotels
-      and absent_count <= limit
-      and not is_over_whole_limit {
-    every id, hotel in catalog {
-      if is_in(hotel, city) {
-        result.removed.has(id) or any line in lines { lists(line, id) }
-      }
-    }
-  }
-
-  // A doubt withholds every removal, and names the first thing that's wrong.
-  claim result.doubt is none or result.removed.is_empty()
-  spec is_understood = every line in lines { line.entry is not :garbled(_) }
   claim match result.doubt {
     some(:unread_bytes) => not is_covered
-    some(:garbled_lines) => is_covered and not is_understood
-    some(:no_hotels) => is_covered and is_understood and not has_hotels and city is none
-    some(:no_hotels_in_city) => is_covered and is_understood and not has_hotels and city is not none
-    some(:over_limit(count, named)) => is_covered
-      and is_understood
-      and has_hotels
-      and count == absent_count
-      and named == limit
-      and count > named
-    some(:over_whole_limit(count, named)) => is_covered
-      and is_understood
-      and has_hotels
+    some(:garbled_lines) => is_covered and not is_understood(lines)
+    some(:no_hotels) => is_read and not has_hotels(lines, city) and city is none
+    some(:no_hotels_in_city) => is_read and not has_hotels(lines, city) and city is not none
+    some(:over_limit(count, named)) =>
+      is_usable and absent_count > limit and count == absent_count and named == limit
+    some(:over_whole_limit(count, named)) => is_usable
       and absent_count <= limit
       and is_over_whole_limit
       and count == whole_count
       and named == whole_limit
-    none => is_covered
-      and is_understood
-      and has_hotels
-      and absent_count <= limit
-      and not is_over_whole_limit
+    none => is_usable and absent_count <= limit and not is_over_whole_limit
   }
+
+  // With no doubt, each of the city's hotels that no line lists is removed, once. No other is.
+  claim every id: Text {
+    result.removed.count_of(id) == Int(
+      result.doubt is none
+        and has_in(catalog, id, city)
+        and not any line in lines { lists(line, id) }
+    )
+  }
+
+  // WHAT FOLLOWS from them, and would catch a mistake in one.
+  //
+  // Nothing is removed until every byte is covered and every line understood.
+  claim if not result.removed.is_empty() { is_covered and is_understood(lines) }
+
+  // A hotel that's listed, in whatever city, is never removed.
+  claim every id in result.removed {
+    every line in lines { not lists(line, id) }
+  }
+
+  // All of the absent hotels go or none do, and never more than the limit.
+  claim result.removed.is_empty() or result.removed.size == absent_count
+  claim result.removed.size <= limit
 
   // With no doubt, applying the changes brings the city up to date, or leaves just the listed
   // hotels.
@@ -273,6 +265,9 @@ pub fn compare(
     }
   }
 
+  prove has_hotels(lines, city) == listed.any((_, hotel) => is_in(hotel, city))
+  prove absent_count == catalog.count((id, hotel) => is_in(hotel, city) and not listed.has(id))
+  prove whole_count == catalog.count((id, _) => not listed.has(id))
   match decide_removals(catalog, lines, listed, is_covered, max_removals, city) {
     :allowed(removed) => Changes { added, changed, removed, doubt: none }
     :withheld(doubt) => Changes { added, changed, removed: [], doubt }
@@ -299,31 +294,25 @@ pub fn apply(take catalog: Catalog, changes: Changes) -> Catalog {
   catalog
 }
 
-// Comparing some lines with a catalog of just their hotels finds nothing, whatever the limit.
-pub proof fn same_lines_change_nothing(catalog: Catalog, lines: [Line], max_removals: Size?) {
-  require is_catalog_of(catalog, lines)
-
-  spec found = compare(catalog, lines, true, max_removals)
-  claim found.added.is_empty() and found.changed.is_empty() and found.removed.is_empty()
-  claim found.doubt is not some(:over_limit(_, _))
-}
-
-// Once a city's results are applied, the same lines find nothing more there, whatever the limit.
-pub proof fn same_city_changes_nothing(
+// Once an import's results are applied, the catalog is up to date, as `compare` claims. The same
+// lines then find nothing more, and pass any limit.
+pub proof fn same_lines_change_nothing(
   catalog: Catalog,
   lines: [Line],
-  city: Text,
   max_removals: Size?,
-  next_max_removals: Size?,
+  city: Text?,
 ) {
-  spec first = compare(catalog, lines, true, max_removals, city)
-  spec again = compare(apply(catalog, first), lines, true, next_max_removals, city)
-  claim if first.doubt is none {
-    again.added.is_empty()
-      and again.changed.is_empty()
-      and again.removed.is_empty()
-      and again.doubt is none
-  }
+  require is_up_to_date(catalog, lines, city)
+
+  spec found = compare(catalog, lines, true, max_removals, city)
+  claim found.added.is_empty() and found.changed.is_empty() and found.removed.is_empty()
+  claim found.doubt is not some(:over_limit(_, _) | :over_whole_limit(_, _))
+  claim if is_understood(lines) and has_hotels(lines, city) { found.doubt is none }
+
+  prove count_absent(catalog, lines, city) == 0
+  prove if not found.added.is_empty() { found.added.has(found.added[0]) }
+  prove if not found.changed.is_empty() { found.changed.has(found.changed[0]) }
+  prove if not found.removed.is_empty() { found.removed.has(found.removed[0]) }
 }
 
 // A city's import can't touch a hotel that neither the catalog nor any line puts there, and can't
@@ -371,8 +360,8 @@ pub proof fn city_agrees_with_whole(
 // Once all of a file's lines are imported, they say just what the file does.
 pub proof fn lines_speak_for_file(lines: [Line], bytes: List<u8>) {
   require feed.are_lines_of(lines, bytes, 0, bytes.size)
-  claim feed.is_understood(bytes) == every line in lines { line.entry is not :garbled(_) }
-  claim feed.has_hotels(bytes) == any line in lines { line.entry is :hotel(_) }
+  claim feed.is_understood(bytes) == is_understood(lines)
+  claim feed.has_hotels(bytes) == has_hotels(lines, none)
   claim every id: Text {
     feed.lists(bytes, id) == any line in lines { lists(line, id) }
   }
