@@ -178,7 +178,7 @@ pub fn compare(
   spec absent_count = count_absent(catalog, lines, city)
   spec limit = removal_limit(catalog, max_removals, city)
 
-  // THE RULES, which between them say what the result is.
+  // Part 1 has the rules, which between them say what the result is.
   //
   // Each id's last line, if it's in the city, is an addition if the catalog lacks the id, and a
   // change if it differs from the catalog's. Nothing else is, whatever the doubt, and no id comes
@@ -229,7 +229,7 @@ pub fn compare(
     )
   }
 
-  // WHAT FOLLOWS from them, and would catch a mistake in one.
+  // Part 2 has what follows from those rules, and would catch a mistake in one.
   //
   // Nothing is removed until every byte is covered and every line understood.
   claim if not result.removed.is_empty() { is_covered and is_understood(lines) }

@@ -199,7 +199,7 @@ fn Cluster.imported_lines(self) -> List<Line> {
   lines
 }
 
-pub spec fn Cluster.is_covered(self) -> Bool {
+spec fn Cluster.is_covered(self) -> Bool {
   every byte in 0..@bytes.size { @coordinator.ledger.covers(byte) }
 }
 
@@ -242,19 +242,19 @@ pub spec fn Cluster.is_city_applied(self, saved: Catalog, catalog: Catalog, city
     }
 }
 
-pub spec fn Cluster.has_hotels(self, city: Text?) -> Bool {
+spec fn Cluster.has_hotels(self, city: Text?) -> Bool {
   if city is none { return feed.has_hotels(@bytes) }
   any hotel: Frozen<Hotel> { @is_latest_in(hotel, city) }
 }
 
 // How many of the catalog's hotels in the city are on no line of the file.
-pub spec fn Cluster.count_absent(self, catalog: Catalog, city: Text?) -> Int {
+spec fn Cluster.count_absent(self, catalog: Catalog, city: Text?) -> Int {
   catalog.count((id, hotel) => is_in(hotel, city) and not feed.lists(@bytes, id))
 }
 
 // The city has an absent hotel, the user set no limit, and all the cities' absent hotels are over
 // the whole catalog's.
-pub spec fn Cluster.is_over_whole_limit(
+spec fn Cluster.is_over_whole_limit(
   self,
   catalog: Catalog,
   max_removals: Size?,
@@ -266,30 +266,33 @@ pub spec fn Cluster.is_over_whole_limit(
     and @count_absent(catalog, none) > changes.removal_limit(catalog, none, none)
 }
 
-// Says how the catalog should change, if the import stops here.
+// There's no reason to withhold removals.
+pub spec fn Cluster.may_remove(self, catalog: Catalog, max_removals: Size?, city: Text?) -> Bool {
+  @is_covered()
+    and feed.is_understood(@bytes)
+    and @has_hotels(city)
+    and @count_absent(catalog, city) <= changes.removal_limit(catalog, max_removals, city)
+    and not @is_over_whole_limit(catalog, max_removals, city)
+}
+
+// Says how the catalog should change, if the import stops here. `changes.compare` makes its claims
+// of any lines, and these make them of the feed's own bytes.
 pub fn Cluster.conclude(
   self,
   catalog: Catalog,
   max_removals: Size? = none,
   city: Text? = none,
 ) -> Outcome {
-  // Each line is imported once if its first byte is covered, and otherwise not at all.
+  // Part 1 has the rules, which between them say what the result is.
+  //
+  // SPEC.md's first rule: each line is imported once if its first byte is covered, and otherwise
+  // not at all. It's whole wherever the cuts fell, and in the file's order whoever read it first.
   claim every at: Int {
     copies(result.lines, at) == Int(starts_line(@bytes, at) and @coordinator.ledger.covers(at))
   }
 
-  // It's imported whole, wherever the cuts fell.
   claim are_true_to(result.lines, @bytes)
-
-  // The lines are in the file's order, whoever read them first.
   claim are_in_order(result.lines)
-
-  // However many runs it took, a finished import finds what one reader of the whole file does.
-  claim if @is_covered() {
-    result.lines == feed.read_all(@bytes)
-      and result.changes
-        == changes.compare(catalog, feed.read_all(@bytes), true, max_removals, city)
-  }
 
   // Each id's last covered line, if it's in the city, is an addition if the catalog lacks the id,
   // and a change if it differs from the catalog's. Nothing else is, and no id comes twice.
@@ -305,20 +308,46 @@ pub fn Cluster.conclude(
   claim changes.has_distinct_ids(result.changes.added)
   claim changes.has_distinct_ids(result.changes.changed)
 
-  // No hotel is removed until every byte is covered.
-  claim if not result.changes.removed.is_empty() {
-    every byte in 0..@bytes.size { @coordinator.ledger.covers(byte) }
-  }
+  // There's a doubt whenever there should be, and at no other time.
+  claim (result.changes.doubt is none) == @may_remove(catalog, max_removals, city)
 
-  // Nor is one removed if any line of the file itself is garbled, or lists it.
-  claim every id in result.changes.removed {
-    every at in 0..@bytes.size {
-      if starts_line(@bytes, at) {
-        feed.read_line(@bytes, at).entry is not :garbled(_)
-          and not changes.lists(feed.read_line(@bytes, at), id)
-      }
+  // It's true of the file and of what was covered, and names the first thing that's wrong.
+  spec is_read = @is_covered() and feed.is_understood(@bytes)
+  spec is_usable = is_read and @has_hotels(city)
+  spec absent_count = @count_absent(catalog, city)
+  spec limit = changes.removal_limit(catalog, max_removals, city)
+  claim if result.changes.doubt is some(doubt) {
+    match doubt {
+      :unread_bytes => not @is_covered()
+      :garbled_lines => @is_covered() and not feed.is_understood(@bytes)
+      :no_hotels => is_read and not @has_hotels(city) and city is none
+      :no_hotels_in_city => is_read and not @has_hotels(city) and city is not none
+      :over_limit(count, named) =>
+        is_usable and absent_count > limit and count == absent_count and named == limit
+      :over_whole_limit(count, named) => is_usable
+        and absent_count <= limit
+        and @is_over_whole_limit(catalog, max_removals, city)
+        and count == @count_absent(catalog, none)
+        and named == changes.removal_limit(catalog, none, none)
     }
   }
+
+  // With no doubt, each of the city's hotels that the file leaves out is removed, once. No other
+  // is.
+  claim every id: Text {
+    result.changes.removed.count_of(id) == Int(
+      result.changes.doubt is none and has_in(catalog, id, city) and not feed.lists(@bytes, id)
+    )
+  }
+
+  // Part 2 has what follows from those rules, and would catch a mistake in one.
+  //
+  // SPEC.md's third rule: no hotel is removed until every byte is covered and every line
+  // understood.
+  claim if not result.changes.removed.is_empty() { @is_covered() and feed.is_understood(@bytes) }
+
+  // A hotel that any line of the file lists is never removed.
+  claim every id in result.changes.removed { not feed.lists(@bytes, id) }
 
   // Whatever the file says, no more hotels are removed than the user allowed. If they didn't say,
   // that's a tenth of the catalog's hotels in the city, or 10 if that's more.
@@ -328,33 +357,11 @@ pub fn Cluster.conclude(
       or 10 * result.changes.removed.size <= changes.count_in(catalog, city)
   }
 
-  // A doubt is true of the file and of what was covered, and there's one whenever there should be.
-  spec is_whole = @is_covered() and feed.is_understood(@bytes) and @has_hotels(city)
-  spec limit = changes.removal_limit(catalog, max_removals, city)
-  spec is_over_whole_limit = @is_over_whole_limit(catalog, max_removals, city)
-  claim match result.changes.doubt {
-    some(:unread_bytes) => not @is_covered()
-    some(:garbled_lines) => @is_covered() and not feed.is_understood(@bytes)
-    some(:no_hotels | :no_hotels_in_city) => @is_covered()
-      and feed.is_understood(@bytes)
-      and not @has_hotels(city)
-      and (result.changes.doubt == :no_hotels) == (city is none)
-    some(:over_limit(count, named)) =>
-      is_whole and count == @count_absent(catalog, city) and named == limit and count > named
-    some(:over_whole_limit(count, named)) => is_whole
-      and @count_absent(catalog, city) <= limit
-      and is_over_whole_limit
-      and count == @count_absent(catalog, none)
-      and named == changes.removal_limit(catalog, none, none)
-    none => is_whole and @count_absent(catalog, city) <= limit and not is_over_whole_limit
-  }
-
-  // With no doubt, each of the city's hotels that the file leaves out is removed, once. No other
-  // is.
-  claim every id: Text {
-    result.changes.removed.count_of(id) == Int(
-      result.changes.doubt is none and has_in(catalog, id, city) and not feed.lists(@bytes, id)
-    )
+  // However many runs it took, a finished import finds what one reader of the whole file does.
+  claim if @is_covered() {
+    result.lines == feed.read_all(@bytes)
+      and result.changes
+        == changes.compare(catalog, feed.read_all(@bytes), true, max_removals, city)
   }
 
   // With no doubt, applying the changes updates just the city. If none is named, that leaves just
@@ -372,6 +379,8 @@ pub fn Cluster.conclude(
     if @is_covered() {
       changes.lines_speak_for_file(lines, @bytes)
       feed.has_one_reading(@bytes, lines, feed.read_all(@bytes))
+      prove changes.count_absent(catalog, lines, city) == absent_count
+      prove changes.count_absent(catalog, lines, none) == @count_absent(catalog, none)
     }
   }
 
@@ -379,6 +388,7 @@ pub fn Cluster.conclude(
     latest_line_wins(self, lines, hotel)
   }
 
+  prove if @is_covered() { changes.has_hotels(lines, city) == @has_hotels(city) }
   found = changes.compare(catalog, lines, @coordinator.ledger.is_complete(), max_removals, city)
   Outcome { lines, changes: found }
 }
@@ -407,12 +417,5 @@ proof fn latest_line_wins(cluster: Cluster, lines: [Line], hotel: Frozen<Hotel>)
 
   prove every index, line in lines {
     changes.wins_at(lines, index, hotel) == cluster.is_latest_at(line.start, hotel)
-  }
-}
-
-// Covered bytes always have a reader, so the map never shows them as unread.
-pub proof fn covered_bytes_have_a_reader(cluster: Cluster, id: TaskId) {
-  claim if cluster.coordinator.ledger.tasks.get(id) is some(task) and task.saved > task.start {
-    task.reader is not none
   }
 }

@@ -21,6 +21,12 @@ pub fn FeedFile.run_workers(
   plan: Plan,
   history: History? = none,
 ) -> Simulation {
+  claim if succeeds {
+    result.cluster.bytes == old bytes
+      and last simulation.run returned made
+      and identical(result.cluster, made.cluster)
+  }
+
   run = simulation.run(bytes, plan, history)
   if @is_stream { return run }
 

@@ -7,7 +7,6 @@ import ./changes
 import ./cluster { Cluster }
 import ./coordinator { MinTail }
 import ./faults { Crash, Isolation, Offset }
-import ./feed
 import ./feed_file { FeedFile, is_size_confirmed }
 import ./progress_file { carry_on }
 import ./refusal { Refusal }
@@ -95,31 +94,18 @@ fn Import.plan(self) -> Plan {
 
 // Returns the exit code, which is 1 if removals were withheld.
 fn run_import(options: Import) -> u8 {
-  claim if succeeds { result <= 1 }
+  // 1. The inputs. The file to be saved over is looked at before the catalog is read.
+  claim before Destination.new(_) { catalog_file.read never called }
 
-  // The code is 0 just if all of the feed's file was covered and understood, lists a hotel, and
-  // leaves out no more of the catalog's than the limit. With --city, only hotels there count,
-  // except toward the whole catalog's limit.
+  // The workers are given the bytes of the feed that was named.
   claim if succeeds {
     last io.read(path, _) returned bytes
       and path == options.feed.path()
       and last simulation.run returned run
       and run.cluster.bytes == bytes
-      and last catalog_file.read(options.catalog) returned catalog
-      and (result == 0)
-        == (run.cluster.is_covered()
-          and feed.is_understood(bytes)
-          and run.cluster.has_hotels(options.city)
-          and run.cluster.count_absent(catalog, options.city)
-            <= changes.removal_limit(catalog, options.max_removals?.count, options.city)
-          and not run.cluster.is_over_whole_limit(
-            catalog,
-            options.max_removals?.count,
-            options.city,
-          ))
   }
 
-  // It's that run which is compared, and with the catalog, the limit and the city that were named.
+  // Their run is compared with the catalog, the limit and the city that were named.
   claim before Cluster.conclude(imported, known, max_removals, city) {
     last simulation.run returned run
       and identical(imported, run.cluster)
@@ -129,51 +115,65 @@ fn run_import(options: Import) -> u8 {
       and city == options.city
   }
 
-  // What that finds is listed, once and as it is, unless the user asked for quiet.
+  // 2. The progress is saved before anything is printed, and only with --progress. A refusal comes
+  // before either.
+  claim before io.with_stdout(_) { options.progress is none or carry_on returned _ }
+  claim if options.progress is none { carry_on never called }
+  claim if fails Refusal(_) { io.with_stdout never called and not io.update returned _ }
+
+  // 3. The results aren't printed if the feed's file had changed size when the workers stopped.
+  claim before io.with_stdout(_) {
+    is_size_confirmed(options.feed) or any io.stat(path) returned some(stat) {
+      path == options.feed.path() and stat.kind != :file
+    }
+  }
+
+  // They're listed once and as they are, unless the user asked for quiet.
   claim before report.list_changes(listed, _) {
     last Cluster.conclude returned outcome and listed == outcome.changes
   }
 
   claim if succeeds { report.list_changes.calls.size == Int(not options.quiet) }
 
-  // A catalog is saved only after the results are printed, and only if removals weren't withheld.
-  // It has just the feed's hotels, or with --city just that city is updated. It goes where it was
-  // asked for, once that has been checked.
-  claim before catalog_file.save(saved, destination) {
-    io.with_stdout returned _
-      and last Cluster.conclude returned outcome
-      and outcome.changes.doubt is none
-      and last simulation.run returned run
-      and (options.city is not none or run.cluster.is_whole_feed(saved))
-      and last catalog_file.read(options.catalog) returned catalog
-      and run.cluster.is_city_applied(saved, catalog, options.city)
-      and options.save_catalog == destination.file
-      and catalog_file.refuse_overwriting(
-        destination.file, options.feed, options.progress,
-      ) returned _
-  }
-
-  // The file that it replaces is compared with what was there before the catalog was read.
-  claim before Destination.new(_) { catalog_file.read never called }
-  claim before catalog_file.save(_, destination) {
-    last Destination.new(destination.file) returned found and identical(destination, found)
-  }
-
+  // 4. The new catalog is saved once if it was asked for and removals weren't withheld, and only
+  //    after
+  // the results are printed.
   claim if succeeds {
     catalog_file.save.calls.size == Int(result == 0 and options.save_catalog is not none)
   }
 
-  // With --progress, nothing is printed until that's saved. A refusal comes before either.
-  claim before io.with_stdout(_) { options.progress is none or carry_on returned _ }
-  claim if fails Refusal(_) { io.with_stdout never called and not io.update returned _ }
-  claim if options.progress is none { carry_on never called }
+  claim before catalog_file.save(_, _) {
+    io.with_stdout returned _
+      and last Cluster.conclude returned outcome
+      and outcome.changes.doubt is none
+  }
 
-  // Nothing is printed from a feed whose file had changed size by the time that the workers
-  // stopped.
-  claim before io.with_stdout(_) {
-    is_size_confirmed(options.feed) or any io.stat(path) returned some(stat) {
-      path == options.feed.path() and stat.kind != :file
-    }
+  // It has just the feed's hotels, or with --city just that city is updated.
+  claim before catalog_file.save(saved, _) {
+    last simulation.run returned run
+      and (options.city is not none or run.cluster.is_whole_feed(saved))
+      and last catalog_file.read(options.catalog) returned catalog
+      and run.cluster.is_city_applied(saved, catalog, options.city)
+  }
+
+  // It goes to the file that was named, which has been checked, and is compared with that first
+  // look.
+  claim before catalog_file.save(_, destination) {
+    options.save_catalog == destination.file
+      and catalog_file.refuse_overwriting(
+        destination.file, options.feed, options.progress,
+      ) returned _
+      and last Destination.new(destination.file) returned found
+      and identical(destination, found)
+  }
+
+  // 5. The exit code is 0 just if that run gives no reason to withhold removals.
+  claim if succeeds { result <= 1 }
+  claim if succeeds {
+    last simulation.run returned run
+      and last catalog_file.read(options.catalog) returned catalog
+      and (result == 0)
+        == run.cluster.may_remove(catalog, options.max_removals?.count, options.city)
   }
 
   plan = options.plan()

@@ -4,6 +4,7 @@ import server/scenarios {
   CommandResult, read_file, read_file_bytes, remove_file, run_command, write_file,
 }
 import ./fixtures { in_city, listing }
+import ./feed
 
 fn with_feed(feed: Str, scene: fn()) {
   catalog = listing("a") + listing("b") + listing("c")

@@ -30,6 +30,12 @@ pub fn carry_on(file: cli.File, supplied: FeedFile, feed: [u8], plan: Plan) -> S
   claim if fails Refusal(_) { io.update never returned _ }
   claim if succeeds and not supplied.is_stream { is_size_confirmed(supplied.file) }
 
+  claim if succeeds {
+    result.cluster.bytes == feed
+      and last simulation.run returned run
+      and identical(result.cluster, run.cluster)
+  }
+
   // What's saved is the run's own map.
   claim before encode(history, fed) {
     fed == feed and last simulation.run returned run and history == run.cluster.history()

@@ -74,7 +74,7 @@ pub fn Worker.read_next(edit self, bytes: [u8]) -> Line? {
 // Gives up the tail, unless it has begun a line there, or has given part of it away already, which
 // may have left only a sliver. Either way, it reports.
 pub fn Worker.split(edit self, task: TaskId, tail: Tail) -> Message {
-  // It keeps every line that it has committed, sent or begun.
+  // SPEC.md's second rule: it keeps every line that it has committed, sent or begun.
   claim if old @job is some(was) {
     @job is some(job) and job == Job { ..was, end: job.end } and was.reached <= job.end <= was.end
   }
