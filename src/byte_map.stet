@@ -16,10 +16,7 @@ fn name_of(worker: WorkerId) -> Text { "worker {worker + 1}" }
 
 fn picture(history: History, worker_count: Size) -> Text {
   var rows = List<List<Text>>()
-  earlier = history.stretches.filter(stretch => {
-    stretch.credit is some(credit) and credit.run < history.last_run
-  })
-
+  earlier = history.read_earlier()
   if not earlier.is_empty() { rows.push(["earlier", bar(earlier, history.feed_size)]) }
 
   for worker in 0..worker_count {

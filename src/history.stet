@@ -11,6 +11,8 @@ pub data Credit { run: Size, worker: WorkerId, source: Source }
 // Bytes that one worker read for one task or, with no credit, that nobody is known to have saved.
 pub data Stretch { start: Size, end: Size, credit: Credit? }
 
+pub fn Stretch.size(self) -> Int { @end - @start }
+
 pub spec fn includes(stretch: Stretch, byte: Int) -> Bool { stretch.start <= byte < stretch.end }
 
 pub type History {
@@ -25,6 +27,11 @@ pub type History {
 
 pub spec fn History.shows_as_read(self, byte: Int) -> Bool {
   any stretch in @stretches { includes(stretch, byte) and stretch.credit is not none }
+}
+
+// The stretches that the runs before the last one read.
+pub fn History.read_earlier(self) -> List<Stretch> {
+  @stretches.filter(stretch => stretch.credit is some(credit) and credit.run < @last_run)
 }
 
 // Takes rows that come from outside. Returns none unless they follow each other from the first byte

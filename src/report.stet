@@ -4,20 +4,21 @@ import ./byte_map
 import ./changes { Changes, Doubt }
 import ./cluster { Outcome }
 import ./feed { Line }
+import ./history { History }
 import ./hotel { printable_json }
-import ./ledger { Ledger }
 import ./simulation { Simulation }
 
 // All that's printed after the list of changes.
 pub fn summarize(run: Simulation, outcome: Outcome) -> Text {
   cluster = run.cluster
   garbled = describe_garbled(cluster.bytes, outcome.lines).map(problem => "{problem}\n").join("")
-  map = byte_map.draw(cluster.history(), cluster.workers.size, cluster.bytes, outcome.lines)
+  history = cluster.history()
   garbled
-    + map
-    + count_head_start(cluster.coordinator.ledger, outcome.lines)
-    + count_work(run, outcome.lines.size)
-    + count_changes(outcome.changes)
+    + byte_map.draw(history, cluster.workers.size, cluster.bytes, outcome.lines)
+    + describe_head_start(history, outcome.lines)
+    + describe_coverage(history, outcome.lines, run.now)
+    + describe_traffic(run)
+    + describe_changes(outcome.changes)
 }
 
 pub fn list_changes(changes: Changes, add: fn([u8]) fails io.Error) {
@@ -41,29 +42,35 @@ pub fn describe_garbled(bytes: [u8], lines: [Line]) -> List<Text> {
   descriptions
 }
 
-fn bytes_read_earlier(ledger: Ledger) -> Int { ledger.earlier.sum(it => it.end - it.start) }
-
-fn count_head_start(ledger: Ledger, lines: [Line]) -> Text {
-  if ledger.run == 1 { return "" }
-  line_count = ledger.earlier.sum(stretch => byte_map.count_lines(stretch, lines))
-  "run {ledger.run} began with {bytes_read_earlier(ledger).with_noun("byte", "bytes")} "
+fn describe_head_start(history: History, lines: [Line]) -> Text {
+  if history.last_run == 1 { return "" }
+  earlier = history.read_earlier()
+  byte_count = earlier.sum(stretch => stretch.size())
+  line_count = earlier.sum(stretch => byte_map.count_lines(stretch, lines))
+  "run {history.last_run} began with {byte_count.with_noun("byte", "bytes")} "
     + "and {line_count.with_noun("line", "lines")}\n"
 }
 
-// The bytes and lines are those of all the runs, and the rest is this run's alone.
-fn count_work(run: Simulation, line_count: Int) -> Text {
-  ledger = run.cluster.coordinator.ledger
-  read = bytes_read_earlier(ledger) + ledger.tasks.sum(task => task.saved - task.start)
-  splits = ledger.tasks.count(task => task.origin is :tail(_))
-  rescues = ledger.tasks.count(task => task.origin is :leftover(_) and task.reader is not none)
+// The bytes and lines are those of all the runs, and the time is this run's alone.
+fn describe_coverage(history: History, lines: [Line], time: Duration) -> Text {
+  read = history.stretches.filter(stretch => stretch.credit is not none)
+  byte_count = read.sum(stretch => stretch.size())
+  "{byte_count.with_commas()} of {history.feed_size.with_noun("byte", "bytes")} "
+    + "and {lines.size.with_noun("line", "lines")} imported in {time}\n"
+}
+
+// These are this run's alone. The map can't give them, since a split or a rescue counts even if
+// none of its bytes were saved.
+fn describe_traffic(run: Simulation) -> Text {
+  tasks = run.cluster.coordinator.ledger.tasks
+  splits = tasks.count(task => task.origin is :tail(_))
+  rescues = tasks.count(task => task.origin is :leftover(_) and task.reader is not none)
   sent = run.cluster.network.sent_count
-  "{read.with_commas()} of {ledger.feed_size.with_noun("byte", "bytes")} "
-    + "and {line_count.with_noun("line", "lines")} imported in {run.now}\n"
-    + "{splits.with_noun("split", "splits")}, {rescues.with_noun("rescue", "rescues")}, "
+  "{splits.with_noun("split", "splits")}, {rescues.with_noun("rescue", "rescues")}, "
     + "{run.lost_count.with_commas()} of {sent.with_noun("message", "messages")} lost\n"
 }
 
-fn count_changes(changes: Changes) -> Text {
+fn describe_changes(changes: Changes) -> Text {
   removals = match changes.doubt {
     none => "{changes.removed.size.with_commas()} removed"
     some(doubt) => "removals withheld: {describe_doubt(doubt)}"

@@ -1,6 +1,5 @@
 // Compares the printed map of a run with what a witness saw happen in it.
 import json
-import ./history { History }
 import ./hotel { Hotel }
 import ./model { Ending, Mishap, Stops, Supply }
 import ./simulation { Plan }
