@@ -1,6 +1,6 @@
 import ./fixtures { listing }
+import ./generators { Stops, Supply }
 import ./history { Credit }
-import ./model { Stops, Supply }
 import ./simulation { Plan }
 
 fn small_feed() -> List<u8> {

@@ -1,7 +1,7 @@
 // Compares the printed map of a run with what a witness saw happen in it.
 import json
+import ./generators { Ending, Mishap, Stops, Supply }
 import ./hotel { Hotel }
-import ./model { Ending, Mishap, Stops, Supply }
 import ./simulation { Plan }
 import ./witness { Saving, Witness }
 
@@ -119,8 +119,8 @@ test "the map names the worker whose commits saved each row, and whom it got the
   mishaps: List<Mishap>,
   ending: Ending?,
 ) {
-  var plan = model.plan_of(seed, mishaps), witness = Witness()
-  if ending is some(how) { plan = model.cut_short(plan, supply, how) }
+  var plan = generators.plan_of(seed, mishaps), witness = Witness()
+  if ending is some(how) { plan = generators.cut_short(plan, supply, how) }
   run = simulation.run_watched(supply.to_bytes(), plan, edit witness)
   expect_summary(run, plan, [witness], ending)
 }

@@ -1,7 +1,7 @@
 import ./changes { Catalog }
 import ./feed
 import ./fixtures { listing }
-import ./model { Ending, Mishap, Supply }
+import ./generators { Ending, Mishap, Supply }
 import ./witness { Witness }
 
 // A step forgets a lost answer at once, so this asks a copy of the cluster beforehand.
@@ -221,8 +221,8 @@ test "a message counts as lost just if no copy has arrived, and none is on its w
   mishaps: List<Mishap>,
   ending: Ending?,
 ) {
-  var plan = model.plan_of(seed, mishaps)
-  if ending is some(how) { plan = model.cut_short(plan, supply, how) }
+  var plan = generators.plan_of(seed, mishaps)
+  if ending is some(how) { plan = generators.cut_short(plan, supply, how) }
   var simulation = prepare(supply.to_bytes(), plan), not_lost = Set<MessageId>()
   loop {
     event = simulation.events.peek() else panic("there's always a tick to come")
@@ -251,7 +251,7 @@ test "whatever the network does, each tail is at least the minimum when it's giv
   delay_choice: u8,
 ) {
   min_tail = 1 + 2 * Int(min_tail_choice)
-  plan = Plan { ..model.plan_of(seed, mishaps), min_tail, max_delay: 10ms * Int(delay_choice) }
+  plan = Plan { ..generators.plan_of(seed, mishaps), min_tail, max_delay: 10ms * Int(delay_choice) }
   var simulation = prepare(lopsided(), plan), seen: Size = 0
   while simulation.step() {
     for task in simulation.cluster.coordinator.ledger.tasks[seen..] {
