@@ -149,6 +149,24 @@ test "a run that's cut short finds what its covered lines say, and with a gap re
   expect_outcome_so_far(run, known, supply, max_removals, edit is_read)
 }
 
+// Runs as `simulation.run` does, and notes where each line starts that any worker takes up, saved
+// or not.
+fn run_noting_lines(
+  bytes: [u8],
+  plan: Plan,
+  history: History?,
+  edit begun: Set<Size>,
+) -> Simulation {
+  var run = simulation.prepare(bytes, plan, history)
+  while run.step() {
+    for worker in run.cluster.workers {
+      if worker.job?.unsaved.last() is some(line) { begun.add(line.start) }
+    }
+  }
+
+  run
+}
+
 test "however often it's stopped, an import rereads nothing and ends as an unbroken one does" (
   known: List<Row>,
   supply: Supply,
@@ -167,7 +185,7 @@ test "however often it's stopped, an import rereads nothing and ends as an unbro
     }
 
     var begun = Set<Size>()
-    run = simulation.run_noting_lines(bytes, plan, history, edit begun)
+    run = run_noting_lines(bytes, plan, history, edit begun)
     expect not begun.any(start => is_read[start])
     expect_outcome_so_far(run, known, supply, max_removals, edit is_read)
     history = run.cluster.history()

@@ -3,7 +3,7 @@ import json
 import ./generators { Ending, Mishap, Stops, Supply }
 import ./hotel { Hotel }
 import ./simulation { Plan }
-import ./witness { Saving, Witness }
+import ./witness { Saving, Witness, run_watched }
 
 // A row for each task's savings, in each run so far, and one for each gap.
 fn expected_rows(witnesses: [Witness], bytes: [u8]) -> List<Text> {
@@ -121,7 +121,7 @@ test "the map names the worker whose commits saved each row, and whom it got the
 ) {
   var plan = generators.plan_of(seed, mishaps), witness = Witness()
   if ending is some(how) { plan = generators.cut_short(plan, supply, how) }
-  run = simulation.run_watched(supply.to_bytes(), plan, edit witness)
+  run = run_watched(supply.to_bytes(), plan, edit witness)
   expect_summary(run, plan, [witness], ending)
 }
 
@@ -133,7 +133,7 @@ test "a later run's map keeps the earlier rows, and its totals count them" (
   for stop in stops {
     plan = stop.plan(supply, history)
     var witness = Witness()
-    run = simulation.run_watched(supply.to_bytes(), plan, edit witness, history)
+    run = run_watched(supply.to_bytes(), plan, edit witness, history)
     witnesses.push(witness)
     expect_summary(run, plan, witnesses, stop.ending)
     history = run.cluster.history()

@@ -35,7 +35,7 @@ pub fn Plan.is_valid(self) -> Bool {
     and @isolations.all(isolation => isolation.worker < @total_workers())
 }
 
-type Action =
+pub type Action =
   | read(WorkerId)
   | beat(WorkerId)
   | crash(WorkerId)
@@ -44,7 +44,7 @@ type Action =
   | arrive(MessageId, is_last_copy: Bool)
 
 // `order` breaks ties, first come first served.
-type Event { at: Duration, order: Int, action: Action }
+pub data Event { at: Duration, order: Int, action: Action }
 
 fn is_earlier(a: Event, b: Event) -> Bool { (a.at, a.order) < (b.at, b.order) }
 
@@ -53,10 +53,10 @@ pub type Simulation {
   pub readonly now: Duration = 0s,
   pub readonly lost_count: Int = 0,
   pub readonly crashed: Set<WorkerId> = Set(),
+  pub readonly events: Heap<Event> = Heap(),
   plan: Plan,
   rng: random.Rng,
   is_reading: List<Bool>,
-  events: Heap<Event> = Heap(),
   event_count: Int = 0,
   dispatched_count: Size = 0,
   received: Set<MessageId> = Set(),  // Those in flight of which a copy has been delivered.
@@ -78,7 +78,8 @@ pub fn run(take bytes: List<u8>, plan: Plan, history: History? = none) -> Simula
   simulation
 }
 
-fn prepare(take bytes: List<u8>, plan: Plan, history: History? = none) -> Simulation {
+// `run` is this and then `step`, which tests also call by themselves, to watch a run.
+pub fn prepare(take bytes: List<u8>, plan: Plan, history: History? = none) -> Simulation {
   claim result.cluster.bytes == old bytes and result.cluster.begins_from(history)
 
   var simulation = Simulation {
@@ -97,7 +98,7 @@ fn prepare(take bytes: List<u8>, plan: Plan, history: History? = none) -> Simula
 }
 
 // Returns false once the run is over.
-fn Simulation.step(edit self) -> Bool {
+pub fn Simulation.step(edit self) -> Bool {
   event = @events.pop(is_earlier) else panic("the coordinator always has a tick to come")
   @now = event.at
   match event.action {

@@ -2,58 +2,6 @@ import ./changes { Catalog }
 import ./feed
 import ./fixtures { listing }
 import ./generators { Ending, Mishap, Supply }
-import ./witness { Witness }
-
-// A step forgets a lost answer at once, so this asks a copy of the cluster beforehand.
-fn Simulation.answer_to(self, id: MessageId) -> messages.Message? {
-  var cluster = copy @cluster
-  cluster.deliver(id, @events.peek()?.at else @now)
-  cluster.network.in_flight.get(@cluster.network.sent_count)
-}
-
-// Runs as `run` does, and shows the witness each message as it's sent and as it arrives.
-pub fn run_watched(
-  bytes: [u8],
-  plan: Plan,
-  edit witness: Witness,
-  history: History? = none,
-) -> Simulation {
-  var simulation = prepare(bytes, plan, history)
-  loop {
-    action = simulation.events.peek()?.action else panic("there's always a tick to come")
-    sent_before = simulation.cluster.network.sent_count
-    if action is :arrive(id, _) {
-      witness.see_arrival(simulation.cluster.network.in_flight[id])
-      if simulation.answer_to(id) is some(:assign(worker, order)) {
-        witness.see_assignment(worker, order)
-      }
-    }
-
-    if not simulation.step() { return simulation }
-    if action is :beat(worker) {
-      for id in sent_before..simulation.cluster.network.sent_count { witness.see_sent(id, worker) }
-    }
-
-    if action is :arrive(id, _) { witness.see_store(simulation.cluster.store, after: id) }
-  }
-}
-
-// Runs as `run` does, and notes where each line starts that any worker takes up, saved or not.
-pub fn run_noting_lines(
-  bytes: [u8],
-  plan: Plan,
-  history: History?,
-  edit begun: Set<Size>,
-) -> Simulation {
-  var simulation = prepare(bytes, plan, history)
-  while simulation.step() {
-    for worker in simulation.cluster.workers {
-      if worker.job?.unsaved.last() is some(line) { begun.add(line.start) }
-    }
-  }
-
-  simulation
-}
 
 // 200 hotels, of which the first 40 take 200 times as long as the rest.
 fn lopsided() -> List<u8> {
