@@ -2,6 +2,7 @@
 # Has the built program, $PROGRAM, save its files among real links and pipes. It runs in an empty
 # folder.
 set -eu
+. "$(dirname "$0")/helpers.sh"
 
 "$PROGRAM" sample catalog > catalog
 "$PROGRAM" sample feed > feed
@@ -17,9 +18,7 @@ before=$(state)
 
 # refused FILE [OPTION...] expects that saving the catalog to FILE is refused.
 refused() {
-  code=0
-  output=$("$PROGRAM" run catalog feed --save-catalog "$@" 2>&1) || code=$?
-  test "$code" = 2
+  output=$(exits_with 2 "$PROGRAM" run catalog feed --save-catalog "$@" 2>&1)
   test "$(echo "$output" | wc -l)" -eq 1
   echo "$output" | grep -q "^feedsplit: .*$1.*so the catalog can't be saved there\$"
   test "$(state)" = "$before"
@@ -44,18 +43,14 @@ test "$(cat code)" = 141
 test ! -e new
 
 if [ -w /dev/full ]; then
-  code=0
-  "$PROGRAM" run catalog feed -q --save-catalog new > /dev/full 2> /dev/null || code=$?
-  test "$code" = 2
+  exits_with 2 "$PROGRAM" run catalog feed -q --save-catalog new > /dev/full 2> /dev/null
   test ! -e new
 fi
 
 # A catalog can be saved to /dev/null, but not to a pipe.
 "$PROGRAM" run catalog feed -q --save-catalog /dev/null > expected
 mkfifo pipe
-code=0
-"$PROGRAM" run catalog feed -q --save-catalog pipe > out 2> error || code=$?
-test "$code" = 2
+exits_with 2 "$PROGRAM" run catalog feed -q --save-catalog pipe > out 2> error
 test -p pipe
 cmp out expected
 grep -q "it's a pipe" error

@@ -2,6 +2,7 @@
 # Has the built program, $PROGRAM, import a million hotels through crashes and a bad network, and
 # compares what it prints with what awk finds. It runs in an empty folder.
 set -eu
+. "$(dirname "$0")/helpers.sh"
 export LC_ALL=C
 
 "$PROGRAM" sample catalog --hotels 1000000 > catalog
@@ -29,10 +30,8 @@ test "$mapped" = "$(($(wc -c < feed))) $(($(wc -l < feed)))"
 
 # An import that's stopped twice finds the same, and its new catalog has just the feed's lines.
 for stop in '--deadline 20s --loss 30' '--deadline 20s --crash 2@1s'; do
-  code=0
-  "$PROGRAM" run catalog feed -q --workers 50 $stop --progress progress --save-catalog new > out ||
-    code=$?
-  test "$code" = 1
+  exits_with 1 "$PROGRAM" run catalog feed -q --workers 50 $stop \
+    --progress progress --save-catalog new > out
   test ! -e new
 done
 
@@ -50,18 +49,14 @@ test "$(in_oslo -v < new | cksum)" = "$(in_oslo -v < catalog | cksum)"
 
 # A download that was cut off removes nothing.
 head -c 50000000 feed | sed '$s/}$//' > cut
-code=0
-"$PROGRAM" run catalog cut --workers 1000 > out || code=$?
-test "$code" = 1
+exits_with 1 "$PROGRAM" run catalog cut --workers 1000 > out
 test "$(grep -c '^remove ' out)" = 0
 grep -q "removals withheld: some lines weren't understood" out
 
 # Nor does one that was cut between lines, unless the user allows that many removals.
 head -n 500000 feed > cut
 absent=$(awk -F'"' 'NR == FNR { listed[$4]; next } !($4 in listed) { n++ } END { print n }' cut catalog)
-code=0
-"$PROGRAM" run catalog cut > out || code=$?
-test "$code" = 1
+exits_with 1 "$PROGRAM" run catalog cut > out
 test "$(grep -c '^remove ' out)" = 0
 tail -n 1 out | tr -d , | grep -q "withheld: $absent absent over the limit of $(($(wc -l < catalog) / 10))\$"
 

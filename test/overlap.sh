@@ -1,6 +1,7 @@
 #!/bin/sh
 # Changes the files of the built program, $PROGRAM, while it runs. It runs in an empty folder.
 set -eu
+. "$(dirname "$0")/helpers.sh"
 
 "$PROGRAM" sample catalog > catalog
 "$PROGRAM" sample feed > feed
@@ -15,10 +16,8 @@ overtaken() {
     cp "$1" lima
     cat feed
   } > slow
-  code=0
-  wait $! || code=$?
+  exits_with 2 wait $!
   cmp "$1" lima
-  test "$code" = 2
   test "$(cat error)" = "feedsplit: \"$1\": it has changed since it was read"
   tail -n 1 out | grep -q ' removed$'
 }
@@ -31,9 +30,7 @@ overtaken catalog
 shared='--progress progress --save-catalog catalog'
 "$PROGRAM" run catalog slow $shared > out 2> error &
 { "$PROGRAM" run catalog feed $shared > /dev/null; cat feed; } > slow
-code=0
-wait $! || code=$?
-test "$code" = 2
+exits_with 2 wait $!
 grep -q '^run 2 began with [1-9]' out
 grep -q '"catalog": it has changed' error
 
@@ -42,9 +39,7 @@ sed s/Lima/Rome/ new > edited
 touch -r new edited
 "$PROGRAM" run catalog slow --save-catalog new > out 2> error &
 { cp -p edited new; cat feed; } > slow
-code=0
-wait $! || code=$?
-test "$code" = 2
+exits_with 2 wait $!
 cmp new edited
 
 # A feed from a pipe has no size to check, even if the pipe is gone before the workers stop.
