@@ -1,5 +1,5 @@
 import ./feed
-import ./fixtures { in_city, listing }
+import ./fixtures { in_city, inns, listing }
 
 fn compare_with(text: Str, is_covered: Bool = true) -> Changes {
   catalog = catalog_of(feed.read_all(listing("a") + listing("b") + listing("c")))
@@ -51,9 +51,7 @@ test "ids are compared byte for byte" {
   expect ids(changes.added) == id and changes.removed == ["c"]
 }
 
-fn numbered(count: Size) -> List<Line> {
-  feed.read_all(List.filled_by(count, n => listing("h{n}")).join(""))
-}
+fn numbered(count: Size) -> List<Line> { feed.read_all(inns(count)) }
 
 test "as many as a tenth of the catalog may go, or 10, but one more withholds them all" {
   (size, limit) = each((12, 10), (99, 10), (109, 10), (110, 11), (119, 11), (120, 12))
@@ -111,7 +109,7 @@ test "a city's name has to match exactly" {
 }
 
 test "a city's default limit is a tenth of the catalog's hotels there, even those that move" {
-  elsewhere = in_city("Lima", List.filled_by(200, n => listing("l{n}")).join(""))
+  elsewhere = in_city("Lima", inns(200, first: 1001))
   catalog = catalog_of(numbered(119) + feed.read_all(listing("moved") + elsewhere))
   moved = feed.read_all(in_city("Lima", listing("moved")))
 

@@ -3,7 +3,7 @@ import sim
 import server/scenarios {
   CommandResult, read_file, read_file_bytes, remove_file, run_command, write_file,
 }
-import ./fixtures { in_city, listing }
+import ./fixtures { in_city, inn, inns, lima_inn, listing, lopsided, slow_inn }
 import ./feed
 
 fn with_feed(feed: Str, scene: fn()) {
@@ -132,7 +132,7 @@ test "each option changes the run as it says" with scenarios {
     ("--deadline 500ms", Plan { deadline: 500ms }),
   )
 
-  text = List.filled_by(40, n => listing("h{n}", 100, if n < 10 { 10 } else { 0 })).join("")
+  text = lopsided(40, slow_count: 10)
   run = simulation.run(text.bytes, plan)
   expected = report.summarize(run, run.cluster.conclude(changes.catalog_of(feed.read_all(text))))
   with_feed(text, () => {
@@ -191,13 +191,6 @@ test "a feed that was cut between lines doesn't empty the catalog" with scenario
     expect not result.stdout.contains("remove ")
     expect result.stdout.ends_with("removals withheld: {absent} absent, over the limit of 198\n")
   })
-}
-
-// The hotels h1, h2 and so on.
-fn inns(count: Size) -> Text { List.filled_by(count, index => inn(index + 1)).join("") }
-
-fn inn(number: Int, price_cents: Int = 100) -> Text {
-  listing("h{number}", price_cents).replace(`,"photos":[]`, "")
 }
 
 fn removals(first: Size, last: Size) -> Text {
@@ -299,7 +292,7 @@ test "--max-removals takes only a whole number, 0 or more" with scenarios {
 const stopping = "--workers 2 --delay 0s --deadline 350ms"
 
 fn slow_feed() -> Text {
-  inn(2) + listing("h1", 250, 20) + inn(3, 175) + inn(6) + inn(1, 300) + inn(5)
+  inn(2) + slow_inn(1, 250) + inn(3, 175) + inn(6) + inn(1, 300) + inn(5)
 }
 
 fn with_slow_feed(scene: fn()) {
@@ -393,14 +386,14 @@ test "a stopped import is carried on, through to the new catalog" with scenarios
 }
 
 test "a line that an earlier run didn't understand still withholds removals" with scenarios {
-  with_feed(inn(1) + "oops\n" + inn(2) + inn(5) + listing("h3", 100, 20), () => {
+  with_feed(inn(1) + "oops\n" + inn(2) + inn(5) + slow_inn(3), () => {
     write_file("catalog", inns(4))
     first = run_command("run catalog feed {stopping} --progress p")
     expect first == run_command("run catalog feed {stopping}")
     expect first.stdout.contains("162 of 324 bytes and 4 lines imported in 350ms\n")
     expect run_command("run catalog feed --workers 1 --delay 0s --progress p") == CommandResult {
       exit_code: 1,
-      stdout: "add {listing("h5")}change {listing("h3", 100, 20)}" + """
+      stdout: "add {listing("h5")}change {slow_inn(3)}" + """
         line 2 wasn't understood: must be JSON, but has a syntax error at byte 0
         earlier   ################################................................
         worker 1  ................................################################
@@ -559,10 +552,6 @@ test "after a kill or a disk fault, each file is old or new, and the import goes
   })
 }
 
-fn lima_inn(number: Int, price_cents: Int = 100) -> Text {
-  in_city("Lima", inn(number, price_cents))
-}
-
 fn with_two_cities(scene: fn()) {
   catalog = inn(1) + lima_inn(2) + inn(3) + lima_inn(4)
   text = lima_inn(2, 250) + inn(1, 175) + lima_inn(6) + inn(5)
@@ -633,7 +622,7 @@ test "a city that's misspelled, or that the feed leaves out, loses no hotels" wi
 
 test "the limit on removals counts only the city's hotels" with scenarios {
   with_feed(inn(1, 175) + lima_inn(13, 250), () => {
-    write_file("catalog", inns(12) + List.filled_by(108, index => lima_inn(13 + index)).join(""))
+    write_file("catalog", inns(12) + in_city("Lima", inns(108, first: 13)))
     change = "change {listing("h1", 175)}"
     summary = lone_summary(115, 2) + "0 added, 1 changed"
     expect run_command("{lone_run} --city Oslo") == CommandResult {
@@ -727,12 +716,9 @@ test "after a kill or a disk fault, a city's catalog is old or new" with scenari
 }
 
 test "going city by city doesn't get round the limit on removals" with scenarios {
-  cities = List.filled_by(50, city => List.filled_by(11, n => {
-    in_city("c{city}", listing("h{city}-{n}"))
-  }))
-
-  catalog = cities.map(hotels => hotels.join("")).join("")
-  with_feed(cities.map(hotels => copy hotels[0]).join(""), () => {
+  catalog = List.filled_by(50, city => in_city("c{city}", inns(11, first: 11 * city))).join("")
+  text = List.filled_by(50, city => in_city("c{city}", inn(11 * city))).join("")
+  with_feed(text, () => {
     write_file("catalog", catalog)
     for city in 0..50 {
       result = run_command("run catalog feed --city c{city} --save-catalog catalog")
@@ -748,8 +734,8 @@ test "going city by city doesn't get round the limit on removals" with scenarios
 test "the limit for all cities spares one with no absent hotel, or with --max-removals"
     with scenarios {
   with_feed(inn(1) + lima_inn(3, 250) + in_city("Bern", inn(14, 175)), () => {
-    lima = List.filled_by(6, index => lima_inn(3 + index)).join("")
-    rome = in_city("Rome", List.filled_by(5, index => inn(9 + index)).join(""))
+    lima = in_city("Lima", inns(6, first: 3))
+    rome = in_city("Rome", inns(5, first: 9))
     write_file("catalog", inns(2) + lima + rome + in_city("Bern", inn(14)))
     command = "{lone_run} --save-catalog catalog --city"
     summary = lone_summary(172, 3) + "0 added"
@@ -971,7 +957,7 @@ test "faults and joins add up, and a flag may be repeated" with scenarios {
 
 // Four slow hotels and eight quick ones. The feed changes h3, and has h13 in place of h12.
 fn expect_uneven_import(options: Str, summary: Str) {
-  quick = List.filled_by(7, index => inn(5 + index)).join("")
+  quick = inns(7, first: 5)
   text = slow_inn(1) + slow_inn(2) + slow_inn(3, 250) + slow_inn(4) + quick + inn(13)
   with_feed(text, () => {
     write_file("catalog", slow_inn(1) + slow_inn(2) + slow_inn(3) + slow_inn(4) + quick + inn(12))
@@ -979,8 +965,6 @@ fn expect_uneven_import(options: Str, summary: Str) {
     expect run_command("run catalog feed {options}") == CommandResult { stdout: changes + summary }
   })
 }
-
-fn slow_inn(number: Int, price_cents: Int = 100) -> Text { listing("h{number}", price_cents, 20) }
 
 test "the map shows a tail that was given to an idle worker" with scenarios {
   options = "--workers 2 --delay 0s --min-tail 32"

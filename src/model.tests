@@ -2,7 +2,7 @@
 import json
 import ./changes { Changes, Doubt }
 import ./feed
-import ./fixtures { in_city, listing }
+import ./fixtures { in_city, inns }
 import ./generators { Ending, Id, KnownLine, Mishap, Row, Stops, Supply, cut_short, plan_of }
 import ./history { History }
 import ./simulation { Plan, Simulation }
@@ -212,12 +212,12 @@ fn expected_limit_doubt(town: Town, towns: [Town], max_removals: Few?) -> Doubt?
 }
 
 test "a city keeps to its own limit, and then to the whole catalog's" (towns: Towns, chosen: Few) {
-  var known = "", supplied = ""
+  var known = "", supplied = "", first = 1
   for index, town in towns {
-    hotels = List.filled_by(town.size(), n => listing("h{index}-{n}"))
-    known.add(in_city("c{index}", hotels.join("")))
-    supplied.add(in_city("c{index}", hotels.first_items(town.staying).join("")))
-    supplied.add(in_city("c{index + 1}", hotels.last_items(town.moving).join("")))
+    known.add(in_city("c{index}", inns(town.size(), first)))
+    supplied.add(in_city("c{index}", inns(town.staying, first)))
+    supplied.add(in_city("c{index + 1}", inns(town.moving, first + town.staying + town.absent)))
+    first += town.size()
   }
 
   catalog = changes.catalog_of(feed.read_all(known))

@@ -3,10 +3,7 @@ import ./feed
 import ./fixtures { listing }
 import ./generators { Ending, Mishap, Supply }
 
-// 200 hotels, of which the first 40 take 200 times as long as the rest.
-fn lopsided() -> List<u8> {
-  List.filled_by(200, n => listing("h{n}", 100, if n < 40 { 10 } else { 0 })).join("").into_bytes()
-}
+fn lopsided() -> List<u8> { fixtures.lopsided(200, slow_count: 40).into_bytes() }
 
 fn Simulation.lines(self) -> List<Line> { @cluster.conclude(Catalog()).lines }
 
