@@ -219,7 +219,7 @@ fn perform(command: Command) -> u8 {
   }
 }
 
-fn main() -> u8 {
+pub fn main() -> u8 {
   claim never uses files except [files.read, carry_on, catalog_file.save]
   claim after cli.read<Command> returned :run(options) { run_import(options) called }
   claim every run_import returned code { result == code }

@@ -3,16 +3,12 @@ import sim
 import server/scenarios {
   CommandResult, read_file, read_file_bytes, remove_file, run_command, write_file,
 }
+import ./scenes { Files, slow_files, stopping, two_cities, with_files }
 import ./fixtures { in_city, inn, inns, lima_inn, listing, lopsided, slow_inn }
 import ./feed
 
-fn with_feed(feed: Str, scene: fn()) {
-  catalog = listing("a") + listing("b") + listing("c")
-  scenarios.run(main, autostart: false, files: [("catalog", catalog), ("feed", feed)], scene)
-}
-
 test "prints the additions, changes and removals, and the map" with scenarios {
-  with_feed(listing("a") + listing("b", 200) + listing("d"), () => {
+  with_files(Files { feed: listing("a") + listing("b", 200) + listing("d") }, () => {
     changes = "add {listing("d")}change {listing("b", 200)}remove \"c\"\n"
     summary = """
       worker 1  ################################................................
@@ -34,7 +30,7 @@ test "prints the additions, changes and removals, and the map" with scenarios {
 }
 
 test "a garbled line is named, and withholds removals" with scenarios {
-  with_feed(listing("a") + "\n" + listing("") + listing("b")[..30], () => {
+  with_files(Files { feed: listing("a") + "\n" + listing("") + listing("b")[..30] }, () => {
     result = run_command("run catalog feed")
     expect result.exit_code == 1
     expect result.stdout.lines()[..2] == [
@@ -48,14 +44,14 @@ test "a garbled line is named, and withholds removals" with scenarios {
 }
 
 test "a garbled line can't forge output" with scenarios {
-  with_feed(listing("a").replace("photos", `x\nremove \u001b`), () => {
+  with_files(Files { feed: listing("a").replace("photos", `x\nremove \u001b`) }, () => {
     output = run_command("run catalog feed").stdout
     expect not output.contains("\nremove") and not output.has(0x1b)
   })
 }
 
 test "a missing file or a garbled catalog is refused" with scenarios {
-  with_feed(listing(""), () => {
+  with_files(Files { feed: listing("") }, () => {
     expect run_command("run catalog x")
       == CommandResult { exit_code: 2, stderr: "feedsplit: \"x\": no such file or folder\n" }
     expect run_command("run feed catalog") == CommandResult {
@@ -77,7 +73,7 @@ test "a number that's out of range is refused" with scenarios {
     "--join 25h",
     "--deadline 25h",
   )
-  with_feed("", () => {
+  with_files(Files {}, () => {
     result = run_command("run catalog feed {option}")
     expect result.exit_code == 2 and result.stdout == ""
     expect result.stderr.contains(option.cut(' ').0)
@@ -85,18 +81,18 @@ test "a number that's out of range is refused" with scenarios {
 }
 
 test "a sample feed differs a little from its catalog" with scenarios {
-  with_feed("", () => {
+  with_files(Files {}, () => {
     for kind in ["catalog", "feed"] {
-      write_file(kind, run_command("sample {kind} --hotels 500").stdout)
+      write_file("sample_{kind}", run_command("sample {kind} --hotels 500").stdout)
     }
 
-    result = run_command("run catalog feed --quiet")
+    result = run_command("run sample_catalog sample_feed --quiet")
     expect result.exit_code == 0 and result.stdout.ends_with("4 added, 4 changed, 5 removed\n")
   })
 }
 
 test "an import that loses its only worker shows the gap, and removes nothing" with scenarios {
-  with_feed(listing("d") + listing("e", 100, 100), () => {
+  with_files(Files { feed: listing("d") + listing("e", 100, 100) }, () => {
     result = run_command("run catalog feed --workers 1 --delay 0s --crash 1@1s -q")
     expect result == CommandResult {
       exit_code: 1,
@@ -135,7 +131,7 @@ test "each option changes the run as it says" with scenarios {
   text = lopsided(40, slow_count: 10)
   run = simulation.run(text.bytes, plan)
   expected = report.summarize(run, run.cluster.conclude(changes.catalog_of(feed.read_all(text))))
-  with_feed(text, () => {
+  with_files(Files { feed: text }, () => {
     expect run_command("run feed feed {option}").stdout == expected
     expect run_command("run feed feed").stdout != expected
   })
@@ -143,8 +139,9 @@ test "each option changes the run as it says" with scenarios {
 
 test "a hotel's id can't forge output, whether it's added, changed or removed" with scenarios {
   forged = `\nremove \"a\"\u001b`
-  with_feed(listing("new{forged}") + listing("dearer{forged}", 200), () => {
-    write_file("catalog", listing("dearer{forged}") + listing("gone{forged}"))
+  catalog = listing("dearer{forged}") + listing("gone{forged}")
+  text = listing("new{forged}") + listing("dearer{forged}", 200)
+  with_files(Files { catalog, feed: text }, () => {
     expect run_command("run catalog feed").stdout.cut_text("worker 1").0
       == "add {listing("new{forged}")}change {listing("dearer{forged}", 200)}"
         + "remove \"gone{forged}\"\n"
@@ -152,7 +149,7 @@ test "a hotel's id can't forge output, whether it's added, changed or removed" w
 }
 
 test "an empty feed has no map, and removes nothing" with scenarios {
-  with_feed("", () => {
+  with_files(Files {}, () => {
     expect run_command("run catalog feed") == CommandResult {
       exit_code: 1,
       stdout: """
@@ -167,15 +164,14 @@ test "an empty feed has no map, and removes nothing" with scenarios {
 
 test "a Unicode line break or a C1 control in a hotel can't forge output" with scenarios {
   forged = `\u20280 added, 0 changed, 0 removed\u0085\u009b2J`
-  with_feed(listing("new{forged}"), () => {
-    write_file("catalog", listing("gone{forged}"))
+  with_files(Files { catalog: listing("gone{forged}"), feed: listing("new{forged}") }, () => {
     expect run_command("run catalog feed").stdout.cut_text("worker 1").0
       == "add {listing("new{forged}")}remove \"gone{forged}\"\n"
   })
 }
 
 test "an unknown field is blamed on its own line" with scenarios {
-  with_feed(listing("a") + listing("b").replace("photos", "stars"), () => {
+  with_files(Files { feed: listing("a") + listing("b").replace("photos", "stars") }, () => {
     expect run_command("run catalog feed").stdout.lines()[0]
       == "line 2 wasn't understood: the name at column 56 isn't allowed here"
   })
@@ -183,10 +179,10 @@ test "an unknown field is blamed on its own line" with scenarios {
 
 test "a feed that was cut between lines doesn't empty the catalog" with scenarios {
   (line_count, absent) = each((1, "1,979"), (500, "1,484"))
-  with_feed("", () => {
-    write_file("catalog", run_command("sample catalog").stdout)
-    write_file("feed", run_command("sample feed").stdout.lines()[..line_count].join("\n") + "\n")
-    result = run_command("run catalog feed")
+  with_files(Files {}, () => {
+    write_file("whole", run_command("sample catalog").stdout)
+    write_file("cut", run_command("sample feed").stdout.lines()[..line_count].join("\n") + "\n")
+    result = run_command("run whole cut")
     expect result.exit_code == 1
     expect not result.stdout.contains("remove ")
     expect result.stdout.ends_with("removals withheld: {absent} absent, over the limit of 198\n")
@@ -198,8 +194,7 @@ fn removals(first: Size, last: Size) -> Text {
 }
 
 test "if just as many are absent as the limit, they're all removed" with scenarios {
-  with_feed(inns(2), () => {
-    write_file("catalog", inns(12))
+  with_files(Files { catalog: inns(12), feed: inns(2) }, () => {
     summary = """
       worker 1  ################################................................
       worker 2  ................................################################
@@ -220,8 +215,7 @@ test "if just as many are absent as the limit, they're all removed" with scenari
 
 test "additions don't offset absences, but --max-removals lets them go" with scenarios {
   enough = each("11", "12", "99999999999999999999999")
-  with_feed(inn(1, 250) + inn(13) + inn(14), () => {
-    write_file("catalog", inns(12))
+  with_files(Files { catalog: inns(12), feed: inn(1, 250) + inn(13) + inn(14) }, () => {
     changes = "add {listing("h13")}add {listing("h14")}change {listing("h1", 250)}"
     summary = """
       worker 1  ################################+...............................
@@ -246,8 +240,7 @@ test "additions don't offset absences, but --max-removals lets them go" with sce
 }
 
 test "an id that the catalog repeats doesn't raise the limit" with scenarios {
-  with_feed(inns(116), () => {
-    write_file("catalog", inns(129) + inn(1))
+  with_files(Files { catalog: inns(129) + inn(1), feed: inns(116) }, () => {
     result = run_command("run catalog feed --workers 1 -q")
     expect result.exit_code == 1
     expect result.stdout.lines().last()
@@ -271,8 +264,7 @@ test "the limit is the last reason, and no value of it lifts the others" with sc
     ("\n", "--city Oslo --max-removals 1000", "the feed lists no hotels in that city"),
   )
 
-  with_feed(text, () => {
-    write_file("catalog", inns(3))
+  with_files(Files { catalog: inns(3), feed: text }, () => {
     result = run_command("run catalog feed --workers 1 {options}")
     expect result.exit_code == 1 and not result.stdout.contains("remove ")
     expect result.stdout.lines().last() == "0 added, 0 changed, removals withheld: {reason}"
@@ -281,26 +273,15 @@ test "the limit is the last reason, and no value of it lifts the others" with sc
 
 test "--max-removals takes only a whole number, 0 or more" with scenarios {
   rest = each(" 10%", " -1", " 1.5", " 1e3", " 1,000", " all", "=", "")
-  with_feed(listing("a"), () => {
+  with_files(Files { feed: listing("a") }, () => {
     result = run_command("run catalog feed --max-removals{rest}")
     expect result.exit_code == 2 and result.stdout == ""
     expect result.stderr.contains("--max-removals")
   })
 }
 
-// Two workers are stopped in the slow second line, whose hotel comes again later.
-const stopping = "--workers 2 --delay 0s --deadline 350ms"
-
-fn slow_feed() -> Text {
-  inn(2) + slow_inn(1, 250) + inn(3, 175) + inn(6) + inn(1, 300) + inn(5)
-}
-
-fn with_slow_feed(scene: fn()) {
-  scenarios.run(main, autostart: false, files: [("catalog", inns(4)), ("feed", slow_feed())], scene)
-}
-
 test "a stopped import is carried on, through to the new catalog" with scenarios {
-  with_slow_feed(() => {
+  with_files(slow_files, () => {
     files = "--progress p --save-catalog catalog"
     added = "add {listing("h6")}add {listing("h5")}change {listing("h1", 300)}"
     expect run_command("run catalog feed {stopping} {files}") == CommandResult {
@@ -322,7 +303,7 @@ test "a stopped import is carried on, through to the new catalog" with scenarios
         """,
     }
 
-    write_file("other", slow_feed().replace("175", "176"))
+    write_file("other", slow_files.feed.replace("175", "176"))
     expect run_command("run catalog other {files}").exit_code == 2
 
     changed = "{added}change {listing("h3", 175)}"
@@ -347,7 +328,7 @@ test "a stopped import is carried on, through to the new catalog" with scenarios
     }
 
     expect read_file("catalog") == inns(4)
-    write_file("renamed", slow_feed())
+    write_file("renamed", slow_files.feed)
     expect run_command("run catalog renamed {options}") == CommandResult {
       stdout: changed + """
         remove "h4"
@@ -386,8 +367,9 @@ test "a stopped import is carried on, through to the new catalog" with scenarios
 }
 
 test "a line that an earlier run didn't understand still withholds removals" with scenarios {
-  with_feed(inn(1) + "oops\n" + inn(2) + inn(5) + slow_inn(3), () => {
-    write_file("catalog", inns(4))
+  catalog = inns(4)
+  text = inn(1) + "oops\n" + inn(2) + inn(5) + slow_inn(3)
+  with_files(Files { catalog, feed: text }, () => {
     first = run_command("run catalog feed {stopping} --progress p")
     expect first == run_command("run catalog feed {stopping}")
     expect first.stdout.contains("162 of 324 bytes and 4 lines imported in 350ms\n")
@@ -414,7 +396,7 @@ test "a line that an earlier run didn't understand still withholds removals" wit
 
 test "after a run that read nothing, there's no row for earlier runs" with scenarios {
   text = each("", inn(1))
-  with_feed(text, () => {
+  with_files(Files { feed: text }, () => {
     _ = run_command("run catalog feed --deadline 0s --progress p")
     output = run_command("run catalog feed -q --progress p").stdout
     expect not output.contains("earlier") and not output.contains("first share")
@@ -423,9 +405,9 @@ test "after a run that read nothing, there's no row for earlier runs" with scena
 }
 
 test "a progress file that isn't this feed's is refused, and left alone" with scenarios {
-  with_slow_feed(() => {
+  with_files(slow_files, () => {
     _ = run_command("run catalog feed {stopping} --progress p")
-    write_file("other", slow_feed().replace("175", "176"))
+    write_file("other", slow_files.feed.replace("175", "176"))
     write_file("empty", "")
     write_file("cut", (read_file_bytes("p") else [])[..60])
     for (feed, file, reason) in [
@@ -444,14 +426,14 @@ test "a progress file that isn't this feed's is refused, and left alone" with sc
 }
 
 test "if the progress can't be saved, no results are printed" with scenarios {
-  with_slow_feed(() => {
+  with_files(slow_files, () => {
     result = run_command("run catalog feed --progress nowhere/p")
     expect result.exit_code == 2 and result.stdout == "" and result.stderr.contains("nowhere/p")
   })
 }
 
 test "two commands that share a progress file take turns" with scenarios {
-  with_slow_feed(() => {
+  with_files(slow_files, () => {
     scenarios.check_concurrent(
       "run catalog feed {stopping} --progress p",
       "run catalog feed --progress p",
@@ -462,9 +444,9 @@ test "two commands that share a progress file take turns" with scenarios {
 test "a saved catalog keeps its order, with each id once, and then has the additions"
     with scenarios {
   odd = `z\u2028\n`
-  with_feed(inn(9) + inn(1) + listing(odd) + inn(3, 300) + inn(2) + inn(8) + inn(9, 900), () => {
-    catalog = inn(3) + "\n" + inn(4) + inn(1, 50) + inn(2) + inn(3, 30) + inn(1)
-    write_file("catalog", catalog)
+  catalog = inn(3) + "\n" + inn(4) + inn(1, 50) + inn(2) + inn(3, 30) + inn(1)
+  text = inn(9) + inn(1) + listing(odd) + inn(3, 300) + inn(2) + inn(8) + inn(9, 900)
+  with_files(Files { catalog, feed: text }, () => {
     command = "run catalog feed {each("", "--quiet")}"
     expect run_command("{command} --save-catalog new") == run_command(command)
     expect read_file("catalog") == catalog
@@ -486,7 +468,7 @@ test "no catalog is saved if removals are withheld, whatever the reason" with sc
     (inn(1), "--max-removals 2"),
     (inn(1), "--city oslo"),
   )
-  with_feed(text, () => {
+  with_files(Files { feed: text }, () => {
     before = read_file("catalog")
     for file in ["catalog", "new"] {
       expect run_command("run catalog feed {options} --save-catalog {file}").exit_code == 1
@@ -505,7 +487,7 @@ test "the catalog isn't saved over the feed or the progress file" with scenarios
     ("--save-catalog new --progress ./new", "new: is the progress file"),
   )
 
-  with_slow_feed(() => {
+  with_files(slow_files, () => {
     _ = run_command("run catalog feed {stopping} --progress p")
     before = ["catalog", "feed", "p", "new"].map(name => read_file_bytes(name))
     expect run_command("run catalog feed {options}") == CommandResult {
@@ -518,7 +500,7 @@ test "the catalog isn't saved over the feed or the progress file" with scenarios
 }
 
 test "if the catalog can't be saved, the results and the progress still stand" with scenarios {
-  with_slow_feed(() => {
+  with_files(slow_files, () => {
     result = run_command("run catalog feed --progress p --save-catalog nowhere/new")
     expect result.exit_code == 2 and result.stderr.contains("nowhere/new")
     expect result.stdout == run_command("run catalog feed").stdout
@@ -529,7 +511,7 @@ test "if the catalog can't be saved, the results and the progress still stand" w
 
 test "after a kill or a disk fault, each file is old or new, and the import goes on"
     with scenarios {
-  with_slow_feed(() => {
+  with_files(slow_files, () => {
     _ = run_command("run catalog feed {stopping} --progress p")
     old_progress = read_file_bytes("p")
     write_file("trial", old_progress else [])
@@ -550,12 +532,6 @@ test "after a kill or a disk fault, each file is old or new, and the import goes
     expect run_command(command).exit_code == 0
     expect read_file("catalog") == read_file("new")
   })
-}
-
-fn with_two_cities(scene: fn()) {
-  catalog = inn(1) + lima_inn(2) + inn(3) + lima_inn(4)
-  text = lima_inn(2, 250) + inn(1, 175) + lima_inn(6) + inn(5)
-  scenarios.run(main, autostart: false, files: [("catalog", catalog), ("feed", text)], scene)
 }
 
 const lone_run = "run catalog feed --workers 1 --delay 0s"
@@ -591,7 +567,7 @@ fn later_summary(run: Size) -> Text {
 }
 
 test "one feed goes live for two cities in turn, and is read once" with scenarios {
-  with_two_cities(() => {
+  with_files(two_cities, () => {
     command = "{lone_run} --progress p --save-catalog catalog"
     counts = "1 added, 1 changed, 1 removed\n"
     oslo = "add {listing("h5")}change {listing("h1", 175)}remove \"h3\"\n"
@@ -609,7 +585,7 @@ test "one feed goes live for two cities in turn, and is read once" with scenario
 }
 
 test "a city that's misspelled, or that the feed leaves out, loses no hotels" with scenarios {
-  with_two_cities(() => {
+  with_files(two_cities, () => {
     counts = "0 added, 0 changed, removals withheld: the feed lists no hotels in that city\n"
     expect run_command("{lone_run} --city oslo")
       == CommandResult { exit_code: 1, stdout: lone_summary(228, 4) + counts }
@@ -621,8 +597,9 @@ test "a city that's misspelled, or that the feed leaves out, loses no hotels" wi
 }
 
 test "the limit on removals counts only the city's hotels" with scenarios {
-  with_feed(inn(1, 175) + lima_inn(13, 250), () => {
-    write_file("catalog", inns(12) + in_city("Lima", inns(108, first: 13)))
+  catalog = inns(12) + in_city("Lima", inns(108, first: 13))
+  text = inn(1, 175) + lima_inn(13, 250)
+  with_files(Files { catalog, feed: text }, () => {
     change = "change {listing("h1", 175)}"
     summary = lone_summary(115, 2) + "0 added, 1 changed"
     expect run_command("{lone_run} --city Oslo") == CommandResult {
@@ -636,8 +613,9 @@ test "the limit on removals counts only the city's hotels" with scenarios {
 }
 
 test "a city matches however its JSON is written" with scenarios {
-  with_feed(in_city(`Z\u00fcrich`, inn(1, 175)) + in_city("Zurich", inn(4)), () => {
-    write_file("catalog", in_city("Zürich", inns(2)) + in_city("Zurich", inn(3)))
+  catalog = in_city("Zürich", inns(2)) + in_city("Zurich", inn(3))
+  text = in_city(`Z\u00fcrich`, inn(1, 175)) + in_city("Zurich", inn(4))
+  with_files(Files { catalog, feed: text }, () => {
     changes = in_city("Zürich", "change {listing("h1", 175)}remove \"h2\"\n")
     expect run_command("{lone_run} --city Zürich") == CommandResult {
       stdout: changes + lone_summary(123, 2) + "0 added, 1 changed, 1 removed\n",
@@ -646,7 +624,7 @@ test "a city matches however its JSON is written" with scenarios {
 }
 
 test "an empty name is a city like any other, and doesn't mean all of them" with scenarios {
-  with_feed(listing("a", 200) + in_city("", listing("d")), () => {
+  with_files(Files { feed: listing("a", 200) + in_city("", listing("d")) }, () => {
     expect run_command("run catalog feed --city=").stdout.lines().last()
       == "1 added, 0 changed, 0 removed"
   })
@@ -656,8 +634,7 @@ test "a hotel that moves stays in the catalog, once, whichever city goes first" 
   before = listing("a") + listing("b")
   after = in_city("Lima", listing("a", 200)) + listing("b")
   (first, between, second) = each(("Oslo", before, "Lima"), ("Lima", after, "Oslo"))
-  with_feed(after, () => {
-    write_file("catalog", before)
+  with_files(Files { catalog: before, feed: after }, () => {
     command = "run catalog feed --save-catalog catalog --city"
     expect run_command("{command} {first}").exit_code == 0
     expect read_file("catalog") == between
@@ -668,7 +645,7 @@ test "a hotel that moves stays in the catalog, once, whichever city goes first" 
 
 test "of two cities that are saved at once, neither undoes the other" with scenarios {
   command = "run catalog feed --save-catalog catalog --city"
-  with_two_cities(() => {
+  with_files(two_cities, () => {
     scenarios.check_concurrent("{command} Oslo", "{command} Lima", busy: ["changed"])
   })
 }
@@ -677,7 +654,7 @@ test "a city that's overtaken keeps its results and its progress, and can be run
     with scenarios {
   command = "run catalog feed --progress p --save-catalog catalog"
   operation = each(1..=80)
-  with_two_cities(() => {
+  with_files(two_cities, () => {
     (oslo, lima) = sim.pause_at_file_operation(
       operation,
       1s,
@@ -702,7 +679,7 @@ test "a city that's overtaken keeps its results and its progress, and can be run
 }
 
 test "after a kill or a disk fault, a city's catalog is old or new" with scenarios {
-  with_two_cities(() => {
+  with_files(two_cities, () => {
     before = read_file("catalog")
     command = "run catalog feed --city Oslo --save-catalog"
     expect run_command("{command} new").exit_code == 0
@@ -718,8 +695,7 @@ test "after a kill or a disk fault, a city's catalog is old or new" with scenari
 test "going city by city doesn't get round the limit on removals" with scenarios {
   catalog = List.filled_by(50, city => in_city("c{city}", inns(11, first: 11 * city))).join("")
   text = List.filled_by(50, city => in_city("c{city}", inn(11 * city))).join("")
-  with_feed(text, () => {
-    write_file("catalog", catalog)
+  with_files(Files { catalog, feed: text }, () => {
     for city in 0..50 {
       result = run_command("run catalog feed --city c{city} --save-catalog catalog")
       expect result.stdout.lines().last()
@@ -733,10 +709,11 @@ test "going city by city doesn't get round the limit on removals" with scenarios
 
 test "the limit for all cities spares one with no absent hotel, or with --max-removals"
     with scenarios {
-  with_feed(inn(1) + lima_inn(3, 250) + in_city("Bern", inn(14, 175)), () => {
-    lima = in_city("Lima", inns(6, first: 3))
-    rome = in_city("Rome", inns(5, first: 9))
-    write_file("catalog", inns(2) + lima + rome + in_city("Bern", inn(14)))
+  lima = in_city("Lima", inns(6, first: 3))
+  rome = in_city("Rome", inns(5, first: 9))
+  catalog = inns(2) + lima + rome + in_city("Bern", inn(14))
+  text = inn(1) + lima_inn(3, 250) + in_city("Bern", inn(14, 175))
+  with_files(Files { catalog, feed: text }, () => {
     command = "{lone_run} --save-catalog catalog --city"
     summary = lone_summary(172, 3) + "0 added"
     change = in_city("Lima", "change {listing("h3", 250)}")
@@ -791,11 +768,14 @@ fn expect_no_save_undone(file: Str, options: Str) {
 }
 
 test "no save undoes one that was made after its command began" with scenarios {
-  with_two_cities(() => expect_no_save_undone(each("catalog", "new"), each("", "--city Oslo")))
+  with_files(
+    two_cities,
+    () => expect_no_save_undone(each("catalog", "new"), each("", "--city Oslo")),
+  )
 }
 
 test "no save undoes one that wrote the same bytes again" with scenarios {
-  with_two_cities(() => {
+  with_files(two_cities, () => {
     expect run_command("run catalog feed --save-catalog new --city Lima").exit_code == 0
     expect_no_save_undone("new", each("", "--city Oslo"))
   })
@@ -805,7 +785,7 @@ test "a file that's created, edited or deleted during the import is left alone" 
   (file, is_deleted) = each(("new", false), ("other", false), ("other", true))
   command = "run catalog feed {each("", "--city Oslo")}"
   operation = each(2..=50)
-  with_two_cities(() => {
+  with_files(two_cities, () => {
     write_file("other", inn(1))
     (result, was_importing) = sim.pause_at_file_operation(
       operation,
@@ -827,7 +807,7 @@ test "a file that's created, edited or deleted during the import is left alone" 
 }
 
 test "a feed that's still arriving is refused" with scenarios {
-  with_feed(listing("a"), () => {
+  with_files(Files { feed: listing("a") }, () => {
     (result, _) = sim.pause_at_file_operation(
       6,  // The feed has been read, and the progress file is being opened.
       1s,
@@ -842,12 +822,12 @@ test "a feed that's still arriving is refused" with scenarios {
 
 test "a feed that grows, shrinks or goes is refused from its reading until the workers stop"
     with scenarios {
-  text: Text? = each(slow_feed() + inn(4), slow_feed() + "\n", inn(2), "", none)
+  text: Text? = each(slow_files.feed + inn(4), slow_files.feed + "\n", inn(2), "", none)
   later = text.map(lines => copy lines.bytes)
   progress = each("", "--progress fresh", "--progress p")
   command = "run catalog feed --save-catalog catalog {progress}"
   refusal = CommandResult { exit_code: 2, stderr: "feedsplit: feed: changed during the import\n" }
-  with_slow_feed(() => {
+  with_files(slow_files, () => {
     _ = run_command("run catalog feed {stopping} --progress p")
     before = read_outputs()
     of_old = (run_command(command), read_outputs())
@@ -856,7 +836,7 @@ test "a feed that grows, shrinks or goes is refused from its reading until the w
 
     var endings = List<Text>()
     for operation in 1..=100 {
-      put_files(before + [("feed", slow_feed().into_bytes())])
+      put_files(before + [("feed", slow_files.feed.into_bytes())])
       (result, change) = sim.pause_at_file_operation(
         operation,
         1s,
@@ -894,8 +874,9 @@ fn put_files(files: [(Text, List<u8>?)]) {
 }
 
 test "a hotel that moves is a change in its new city, and nothing in its old one" with scenarios {
-  with_feed(lima_inn(1) + inn(2) + lima_inn(3, 250) + lima_inn(4), () => {
-    write_file("catalog", inns(2) + lima_inn(3))
+  catalog = inns(2) + lima_inn(3)
+  text = lima_inn(1) + inn(2) + lima_inn(3, 250) + lima_inn(4)
+  with_files(Files { catalog, feed: text }, () => {
     command = "{lone_run} --save-catalog catalog --city"
     expect run_command("{command} Oslo")
       == CommandResult { stdout: lone_summary(228, 4) + "0 added, 0 changed, 0 removed\n" }
@@ -927,7 +908,7 @@ test "an option that takes one value is refused if it's given twice" with scenar
     ("sample feed", "--seed", "1", "2"),
   )
 
-  with_two_cities(() => {
+  with_files(two_cities, () => {
     before = read_outputs()
     for again in [" {second}", " {first}", "={second}"] {
       result = run_command("{command} {option} {first} {option}{again}")
@@ -938,7 +919,7 @@ test "an option that takes one value is refused if it's given twice" with scenar
 }
 
 test "faults and joins add up, and a flag may be repeated" with scenarios {
-  with_slow_feed(() => {
+  with_files(slow_files, () => {
     command = "run catalog feed --workers 2 --min-tail 8 -q"
     for (first, second) in [
       ("--crash 1@0s", "--crash 2@0s"),
@@ -959,8 +940,8 @@ test "faults and joins add up, and a flag may be repeated" with scenarios {
 fn expect_uneven_import(options: Str, summary: Str) {
   quick = inns(7, first: 5)
   text = slow_inn(1) + slow_inn(2) + slow_inn(3, 250) + slow_inn(4) + quick + inn(13)
-  with_feed(text, () => {
-    write_file("catalog", slow_inn(1) + slow_inn(2) + slow_inn(3) + slow_inn(4) + quick + inn(12))
+  catalog = slow_inn(1) + slow_inn(2) + slow_inn(3) + slow_inn(4) + quick + inn(12)
+  with_files(Files { catalog, feed: text }, () => {
     changes = "add {listing("h13")}change {slow_inn(3, 250)}remove \"h12\"\n"
     expect run_command("run catalog feed {options}") == CommandResult { stdout: changes + summary }
   })
@@ -1027,8 +1008,8 @@ test "a byte-order mark, CRs, a blank line and a repeated id are all understood"
     + inn(5).replace("Inn", "A\u{2028}B\u{202e}")
     + inn(1)
     + inn(3, 300).trim_end()
-  with_feed(text, () => {
-    write_file("catalog", inn(1) + listing("h2", 100, 2) + inn(3) + in_city("", inn(4)))
+  catalog = inn(1) + listing("h2", 100, 2) + inn(3) + in_city("", inn(4))
+  with_files(Files { catalog, feed: text }, () => {
     changes = "add {listing("h5").replace("Inn", `A\u2028B\u202e`)}"
       + "change {listing("h2")}change {listing("h3", 300)}remove \"h4\"\n"
     expect run_command(lone_run) == CommandResult {
@@ -1038,8 +1019,9 @@ test "a byte-order mark, CRs, a blank line and a repeated id are all understood"
 }
 
 test "the empty city's hotels are added, changed and removed, and no others" with scenarios {
-  with_feed(inn(1, 175) + in_city("", inn(2, 250) + inn(4)), () => {
-    write_file("catalog", inn(1) + in_city("", inn(2) + inn(3)))
+  catalog = inn(1) + in_city("", inn(2) + inn(3))
+  text = inn(1, 175) + in_city("", inn(2, 250) + inn(4))
+  with_files(Files { catalog, feed: text }, () => {
     changes = in_city("", "add {listing("h4")}change {listing("h2", 250)}remove \"h3\"\n")
     expect run_command("{lone_run} --city ''") == CommandResult {
       stdout: changes + lone_summary(163, 3) + "1 added, 1 changed, 1 removed\n",
@@ -1048,15 +1030,14 @@ test "the empty city's hotels are added, changed and removed, and no others" wit
 }
 
 test "a catalog with a negative price is refused" with scenarios {
-  with_feed(inn(1), () => {
-    write_file("catalog", inn(1) + inn(2, -1))
+  with_files(Files { catalog: inn(1) + inn(2, -1), feed: inn(1) }, () => {
     result = run_command("run catalog feed")
     expect result.exit_code == 2 and result.stdout == "" and result.stderr.contains("price_cents")
   })
 }
 
 test "a file of notes isn't taken for a progress file" with scenarios {
-  with_feed(inn(1), () => {
+  with_files(Files { feed: inn(1) }, () => {
     write_file("import.progress", "notes\n")
     expect run_command("run feed feed --progress import.progress") == CommandResult {
       exit_code: 2,
@@ -1066,7 +1047,7 @@ test "a file of notes isn't taken for a progress file" with scenarios {
 }
 
 test "a seed chooses a sample's hotels" with scenarios {
-  with_feed("", () => {
+  with_files(Files {}, () => {
     expect run_command("sample feed --hotels 3 --seed 2") == CommandResult {
       stdout: """
         \{"id":"h1","name":"Grand Château","city":"Kyoto","price_cents":30900,"photos":[]}
