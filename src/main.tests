@@ -1,9 +1,8 @@
 // These tests run the real main on a simulated machine.
-import sim
 import server/scenarios {
   CommandResult, read_file, read_file_bytes, remove_file, run_command, write_file,
 }
-import ./scenes { Files, slow_files, stopping, two_cities, with_files }
+import ./scenes { Files, pause_at_each_operation, slow_files, stopping, two_cities, with_files }
 import ./fixtures { in_city, inn, inns, lima_inn, listing, lopsided, slow_inn }
 import ./feed
 
@@ -653,29 +652,26 @@ test "of two cities that are saved at once, neither undoes the other" with scena
 test "a city that's overtaken keeps its results and its progress, and can be run again"
     with scenarios {
   command = "run catalog feed --progress p --save-catalog catalog"
-  operation = each(1..=80)
-  with_files(two_cities, () => {
-    (oslo, lima) = sim.pause_at_file_operation(
-      operation,
-      1s,
-      () => run_command("{command} --city Oslo"),
-      _ => run_command("{command} --city Lima"),
-    )
-
-    if operation == 80 { expect lima is none }  // So no operation was left out.
-    overtaker = lima else return
-    expect oslo.exit_code == 0 or overtaker.exit_code == 0
-    for (city, result) in [("Oslo", oslo), ("Lima", overtaker)] {
-      expect result.stdout.ends_with("1 added, 1 changed, 1 removed\n")
-      if result.exit_code != 0 {
-        expect (result.exit_code, result.stderr)
-          == (2, "feedsplit: \"catalog\": it has changed since it was read\n")
-        expect run_command("{command} --city {city}").stdout.contains("run 3 began with 228 bytes")
+  pause_at_each_operation(
+    two_cities,
+    "{command} --city Oslo",
+    first: 1,
+    prepare: () => {},
+    meanwhile: () => run_command("{command} --city Lima"),
+    check: (oslo, lima) => {
+      expect oslo.exit_code == 0 or lima.exit_code == 0
+      for (city, result) in [("Oslo", oslo), ("Lima", lima)] {
+        expect result.stdout.ends_with("1 added, 1 changed, 1 removed\n")
+        if result.exit_code != 0 {
+          expect (result.exit_code, result.stderr) == (2, changed_message("catalog"))
+          again = run_command("{command} --city {city}")
+          expect again.stdout.contains("run 3 began with 228 bytes")
+        }
       }
-    }
 
-    expect run_command(command).stdout.ends_with("0 added, 0 changed, 0 removed\n")
-  })
+      expect run_command(command).stdout.ends_with("0 added, 0 changed, 0 removed\n")
+    },
+  )
 }
 
 test "after a kill or a disk fault, a city's catalog is old or new" with scenarios {
@@ -741,136 +737,110 @@ fn changed_message(file: Str) -> Text {
 }
 
 // Pauses a run at each of its file operations after the first, which is when it begins. Meanwhile
-// Lima's run saves to the same file.
-fn expect_no_save_undone(file: Str, options: Str) {
+// Lima's run saves to the same file, as it may also have done before.
+fn expect_no_save_undone(file: Str, options: Str, has_lima_saved: Bool) {
   command = "run catalog feed --save-catalog"
-  expect run_command("{command} alone {options}").exit_code == 0
+  lima_command = "{command} {file} --city Lima"
+  pause_at_each_operation(
+    two_cities,
+    "{command} {file} {options}",
+    first: 2,
+    prepare: () => {
+      if has_lima_saved { expect run_command(lima_command).exit_code == 0 }
+      expect run_command("{command} alone {options}").exit_code == 0
+    },
+    meanwhile: () => (read_file(file), run_command(lima_command), read_file(file)),
+    check: (slow, (before_lima, lima, after_lima)) => {
+      expect read_file(file) == if lima.exit_code == 0 { after_lima } else { read_file("alone") }
 
-  operation = each(2..=60)
-  (slow, meanwhile) = sim.pause_at_file_operation(
-    operation,
-    1s,
-    () => run_command("{command} {file} {options}"),
-    _ => (read_file(file), run_command("{command} {file} --city Lima"), read_file(file)),
+      // Just one gives way, unless the slow run had saved before Lima's began.
+      failures = [slow, lima].filter(result => result.exit_code != 0)
+      expect failures.size == Int(before_lima != read_file("alone"))
+      for result in failures {
+        expect (result.exit_code, result.stderr) == (2, changed_message(file))
+        expect result.stdout.ends_with(" removed\n")
+      }
+    },
   )
-
-  if operation == 60 { expect meanwhile is none }  // So no operation was left out.
-  (before_lima, lima, after_lima) = meanwhile else return
-  expect read_file(file) == if lima.exit_code == 0 { after_lima } else { read_file("alone") }
-
-  // Just one gives way, unless the slow run had saved before Lima's began.
-  failures = [slow, lima].filter(result => result.exit_code != 0)
-  expect failures.size == Int(before_lima != read_file("alone"))
-  for result in failures {
-    expect (result.exit_code, result.stderr) == (2, changed_message(file))
-    expect result.stdout.ends_with(" removed\n")
-  }
 }
 
 test "no save undoes one that was made after its command began" with scenarios {
-  with_files(
-    two_cities,
-    () => expect_no_save_undone(each("catalog", "new"), each("", "--city Oslo")),
-  )
+  expect_no_save_undone(each("catalog", "new"), each("", "--city Oslo"), has_lima_saved: false)
 }
 
 test "no save undoes one that wrote the same bytes again" with scenarios {
-  with_files(two_cities, () => {
-    expect run_command("run catalog feed --save-catalog new --city Lima").exit_code == 0
-    expect_no_save_undone("new", each("", "--city Oslo"))
-  })
+  expect_no_save_undone("new", each("", "--city Oslo"), has_lima_saved: true)
 }
 
 test "a file that's created, edited or deleted during the import is left alone" with scenarios {
   (file, is_deleted) = each(("new", false), ("other", false), ("other", true))
   command = "run catalog feed {each("", "--city Oslo")}"
-  operation = each(2..=50)
-  with_files(two_cities, () => {
-    write_file("other", inn(1))
-    (result, was_importing) = sim.pause_at_file_operation(
-      operation,
-      1s,
-      () => run_command("{command} --progress p --save-catalog {file}"),
-      _ => {
-        if is_deleted { remove_file(file) } else { write_file(file, inn(2)) }
-        read_file_bytes("p") is none
-      },
-    )
-
-    if operation == 50 { expect was_importing != true }  // So no operation was left out.
-    if was_importing != true { return }
-    expect read_file(file) == if is_deleted { none } else { inn(2) }
-    expect result
-      == CommandResult { ..run_command(command), exit_code: 2, stderr: changed_message(file) }
-    expect run_command("{command} --progress p").stdout.contains("run 2 began with 228 bytes")
-  })
-}
-
-test "a feed that's still arriving is refused" with scenarios {
-  with_files(Files { feed: listing("a") }, () => {
-    (result, _) = sim.pause_at_file_operation(
-      6,  // The feed has been read, and the progress file is being opened.
-      1s,
-      () => run_command("run catalog feed --progress p"),
-      _ => write_file("feed", listing("a") + listing("b") + listing("c")),
-    )
-
-    expect not result.stdout.contains("remove ")
-    expect result.exit_code == 2 and result.stdout == "" and read_file_bytes("p") is none
-  })
+  pause_at_each_operation(
+    two_cities,
+    "{command} --progress p --save-catalog {file}",
+    first: 2,
+    prepare: () => write_file("other", inn(1)),
+    meanwhile: () => {
+      if is_deleted { remove_file(file) } else { write_file(file, inn(2)) }
+      read_file_bytes("p") is none
+    },
+    check: (result, was_importing) => {
+      if not was_importing { return }
+      expect read_file(file) == if is_deleted { none } else { inn(2) }
+      expect result
+        == CommandResult { ..run_command(command), exit_code: 2, stderr: changed_message(file) }
+      expect run_command("{command} --progress p").stdout.contains("run 2 began with 228 bytes")
+    },
+  )
 }
 
 test "a feed that grows, shrinks or goes is refused from its reading until the workers stop"
     with scenarios {
   text: Text? = each(slow_files.feed + inn(4), slow_files.feed + "\n", inn(2), "", none)
-  later = text.map(lines => copy lines.bytes)
-  progress = each("", "--progress fresh", "--progress p")
-  command = "run catalog feed --save-catalog catalog {progress}"
-  refusal = CommandResult { exit_code: 2, stderr: "feedsplit: feed: changed during the import\n" }
-  with_files(slow_files, () => {
-    _ = run_command("run catalog feed {stopping} --progress p")
-    before = read_outputs()
-    of_old = (run_command(command), read_outputs())
-    put_files(before + [("feed", later)])
-    of_new = (run_command(command), read_outputs())
-
-    var endings = List<Text>()
-    for operation in 1..=100 {
-      put_files(before + [("feed", slow_files.feed.into_bytes())])
-      (result, change) = sim.pause_at_file_operation(
-        operation,
-        1s,
-        () => run_command(command),
-        _ => put_files([("feed", later)]),
-      )
-
-      ending = (result, read_outputs())
-      endings.push(
-        if ending == of_old {
-          "old"
-        } else if ending == of_new {
-          "new"
-        } else {
-          expect ending == (refusal, before)
-          "refused"
-        }
-      )
-      if change is none { break }
-    }
-
-    endings.dedup()
-    expect endings == ["new", "refused", "old"]
+  command = "run catalog feed --save-catalog catalog {each("", "--progress fresh", "--progress p")}"
+  of_old = after_stopped_run(slow_files.feed, () => run_command(command))
+  of_new = after_stopped_run(text, () => run_command(command))
+  refused = after_stopped_run(text, () => {
+    CommandResult { exit_code: 2, stderr: "feedsplit: feed: changed during the import\n" }
   })
+
+  var endings = List<Ending>()
+  pause_at_each_operation(
+    slow_files,
+    command,
+    first: 1,
+    prepare: stop_a_run,
+    meanwhile: () => replace_feed(text),
+    check: (result, _) => endings.push(Ending { result, outputs: read_outputs() }),
+  )
+
+  endings.dedup()
+  expect endings == [of_new, refused, of_old]
 }
 
-fn read_outputs() -> List<(Text, List<u8>?)> {
-  ["catalog", "fresh", "p"].map(name => ("{name}", read_file_bytes(name)))
+// What a command printed, and what it left in the files that it might save.
+data Ending { result: CommandResult, outputs: List<List<u8>?> }
+
+fn stop_a_run() { _ = run_command("run catalog feed {stopping} --progress p") }
+
+fn replace_feed(text: Text?) {
+  if text is some(lines) { write_file("feed", lines) } else { remove_file("feed") }
 }
 
-fn put_files(files: [(Text, List<u8>?)]) {
-  for (name, contents) in files {
-    if contents is some(bytes) { write_file(name, bytes) } else { remove_file(name) }
-  }
+// How a command ends if the feed has this text from before it begins.
+fn after_stopped_run(text: Text?, command: fn() -> CommandResult) -> Ending {
+  var ending: Ending? = none
+  with_files(slow_files, () => {
+    stop_a_run()
+    replace_feed(text)
+    ending = Ending { result: command(), outputs: read_outputs() }
+  })
+
+  ending else panic("the scene has been played")
+}
+
+fn read_outputs() -> List<List<u8>?> {
+  ["catalog", "fresh", "p"].map(name => read_file_bytes(name))
 }
 
 test "a hotel that moves is a change in its new city, and nothing in its old one" with scenarios {

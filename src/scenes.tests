@@ -1,5 +1,6 @@
 // For the tests that run the real main on a simulated machine.
-import server/scenarios
+import sim
+import server/scenarios { CommandResult, run_command }
 import ./fixtures { inn, inns, lima_inn, listing, slow_inn }
 import ./main
 
@@ -9,6 +10,39 @@ pub data Files { catalog: Text = listing("a") + listing("b") + listing("c"), fee
 pub fn with_files(files: Files, scene: fn()) {
   named = [("catalog", files.catalog.bytes), ("feed", files.feed.bytes)]
   scenarios.run(main.main, autostart: false, files: named, scene)
+}
+
+// Pauses a command at each of its file operations in turn, from the `first` until it has no more,
+// each time on a new machine. `prepare` comes before the command, `meanwhile` runs during the
+// pause, and `check` gets the command's result and what `meanwhile` returned.
+pub fn pause_at_each_operation<T>(
+  files: Files,
+  command: Str,
+  first: Int,
+  prepare: fn(),
+  meanwhile: concurrent fn() -> T,
+  check: fn(CommandResult, T),
+) {
+  var operation = first, is_past_last = false
+  while not is_past_last {
+    with_files(files, () => {
+      prepare()
+      match sim.pause_at_file_operation(
+        operation,
+        1s,
+        () => run_command(command),
+        _ => meanwhile(),
+      ) {
+        (result, some(seen)) => {
+          check(result, seen)
+          operation += 1
+        }
+        (_, none) => is_past_last = true
+      }
+    })
+  }
+
+  expect operation > first
 }
 
 pub const slow_files = Files {
