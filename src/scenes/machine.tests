@@ -1,8 +1,9 @@
-// For the tests that run the real main on a simulated machine.
+// Helpers for the tests in this folder and in main.tests, which run the real main on a simulated
+// machine.
 import sim
-import server/scenarios { CommandResult, run_command }
-import ./fixtures { inn, inns, lima_inn, listing, slow_inn }
-import ./main
+import server/scenarios { CommandResult, read_file_bytes, run_command }
+import ../fixtures { inn, inns, lima_inn, listing, slow_inn }
+import ../main
 
 // What the machine's files "catalog" and "feed" hold at the start.
 pub data Files { catalog: Text = listing("a") + listing("b") + listing("c"), feed: Text = "" }
@@ -57,4 +58,30 @@ pub const stopping = "--workers 2 --delay 0s --deadline 350ms"
 pub const two_cities = Files {
   catalog: inn(1) + lima_inn(2) + inn(3) + lima_inn(4),
   feed: lima_inn(2, 250) + inn(1, 175) + lima_inn(6) + inn(5),
+}
+
+pub const lone_run = "run catalog feed --workers 1 --delay 0s"
+
+// What that command prints above its last line, for a feed of a few hundred bytes.
+pub fn lone_summary(size: Size, line_count: Size) -> Text {
+  """
+    worker 1  ################################################################
+
+    from   to  lines  read by   how it got them
+       0  {size}      {line_count}  worker 1  first share
+
+    {size} of {size} bytes and {line_count} lines imported in 200ms
+    0 splits, 0 rescues, 0 of 7 messages lost
+
+    """
+}
+
+// The lines that remove these numbered hotels.
+pub fn removals(first: Size, last: Size) -> Text {
+  List.filled_by(last - first + 1, index => "remove \"h{first + index}\"\n").join("")
+}
+
+// The files that a test might have a command save.
+pub fn read_outputs() -> List<List<u8>?> {
+  ["catalog", "fresh", "p"].map(name => read_file_bytes(name))
 }
