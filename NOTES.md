@@ -8,14 +8,14 @@
 2. A worker never gives away a line that it has already committed.
 3. No hotel is removed as absent until the runs together have covered every byte of this same feed,
    and understood every line. A hotel that the feed lists, in whatever city, is never absent.
-4. Once that's so, an import removes all of the absent hotels and exits with 0, unless the feed lists
-   no hotels or more are absent than the limit. With `--city`, the hotels and the limit are that
-   city's, and without `--max-removals` it removes nothing if a whole import of the same files would
-   withhold removals. An import that withholds removes none, doesn't exit with 0, and gives a reason
-   that's true, as are its numbers.
+4. Once that's so, an import removes all of the absent hotels and exits with 0, unless the feed
+   lists no hotels or more are absent than the limit. With `--city`, the hotels and the limit are
+   that city's, and without `--max-removals` it removes nothing if a whole import of the same files
+   would withhold removals. An import that withholds removes none, doesn't exit with 0, and gives a
+   reason that's true, as are its numbers.
 5. The additions and changes are just those of each id's last covered line. With `--city`, they're
-   just those of a whole import whose hotel is in that city, and a hotel that neither the catalog nor
-   the feed has there is never added, changed or removed.
+   just those of a whole import whose hotel is in that city, and a hotel that neither the catalog
+   nor the feed has there is never added, changed or removed.
 6. The map is true: each byte is in one range, and shows as read only if its lines were saved, by
    the worker that it names.
 7. A saved catalog holds just the feed's hotels, each as its last line gives it. With `--city`, it's
@@ -28,26 +28,31 @@
 
 ## Other rules
 Lines and hotels:
-- A line with an unknown, missing or repeated field, an empty id or a negative price is garbled, and
-  is named in the output. Ids are compared byte for byte.
+- A line with an unknown, missing or repeated field or an empty id is garbled, and is named in the
+  output. Ids are compared byte for byte.
 - Only LF ends a line. A CR before it, or a byte-order mark before a hotel, is skipped.
 - A line describes the whole hotel, so one without `photos` drops those that the catalog had.
-- In the catalog, as in the feed, an id's last line gives its hotel, and so its city.
 - Controls, Unicode line breaks and direction marks in a hotel are printed as JSON escapes.
 
-Removals and cities:
+Options, removals and cities:
+- An option that takes one value is refused if it's given twice, even with equal values. `--crash`,
+  `--isolate` and `--join` add up, and a flag may be repeated.
+- For the limit on removals, an id that the catalog repeats counts once, and additions don't offset
+  absences. The whole catalog's limit never holds back a city that has no absent hotel.
 - Only one reason is given for withholding removals: unread bytes first, then garbled lines, then a
   feed with no hotels (or none in the named city), then more absent hotels than the limit, and last
   more in all cities than the whole catalog's limit.
 - `--max-removals` is written in digits alone, with no sign or commas, and may be of any size.
-- `--city` doesn't trim or normalize its name, and `--city ""` means the hotels whose city is empty.
+- `--city` is matched once the JSON is read, so `Zürich` matches `"Z\u00fcrich"`. It isn't trimmed or
+  normalized, and `--city ""` means the hotels whose city is empty.
 - A hotel that moves to the named city keeps its place in the saved catalog. Until then it counts
   toward its old city's default limit on removals.
 
 The simulation:
 - Only workers crash, and a crashed one never returns. One that restarts is a new worker, added by
   `--join`.
-- Messages carry everything but the final read of the store's lines, which takes no time.
+- Messages carry everything but the final read of the store's lines, which takes no time. Nor does
+  getting an earlier run's lines back from the feed.
 - A line takes 1 ms to import, and 20 ms more for each photo.
 - Workers report and commit every 100 ms, and pause at 1,000 unconfirmed lines.
 - A worker that's silent for over 1 s loses its range. Each time, it gets twice as long in future.
@@ -61,6 +66,10 @@ The simulation:
   and the deadline within 24 hours.
 
 Carrying on:
+- Each run has its own clock, options and workers. Its results come from all the runs' lines, with
+  the catalog and the limit that it's given. Its totals of bytes and lines count all the runs, and
+  its other totals only this one.
+- A progress file that's empty, cut short, damaged or some other file is refused.
 - At `--deadline`, lines that are saved but not yet reported count as unread, so the next run reads
   them again.
 - From run 2 on there are no first shares. Each unread row of the last map is one range, even if it
@@ -70,6 +79,7 @@ Carrying on:
 - Commands that share a progress file take turns: the second waits, and then carries on.
 
 Files:
+- A saved catalog's hotels keep their order, and the additions follow.
 - The feed's size is checked whenever the workers stop, even at a deadline or with nothing to read.
   It's looked up by its name, so a feed that was renamed is gone.
 - `--save-catalog` is refused for the feed or the progress file before anything is imported, even
