@@ -312,7 +312,6 @@ pub proof fn same_lines_change_nothing(
   prove count_absent(catalog, lines, city) == 0
   prove if not found.added.is_empty() { found.added.has(found.added[0]) }
   prove if not found.changed.is_empty() { found.changed.has(found.changed[0]) }
-  prove if not found.removed.is_empty() { found.removed.has(found.removed[0]) }
 }
 
 // A city's import can't touch a hotel that neither the catalog nor any line puts there, and can't

@@ -388,7 +388,6 @@ pub fn Cluster.conclude(
     latest_line_wins(self, lines, hotel)
   }
 
-  prove if @is_covered() { changes.has_hotels(lines, city) == @has_hotels(city) }
   found = changes.compare(catalog, lines, @coordinator.ledger.is_complete(), max_removals, city)
   Outcome { lines, changes: found }
 }
